@@ -1,0 +1,22 @@
+# Notes
+
+## Open questions about the spec
+- **What does a recorded trace look like?** The spec gives no format, only that a line has vector
+  numbers. Here each line is one change to the registers, and the arbiter is asked after each.
+  README.md has the format. A trace holds no answers of its own.
+- **How wide is a priority, and which way does it run?** Here it's any signed 64-bit number, and a
+  larger number is more urgent.
+- **What does the chip hold at reset?** Here each trace starts with nothing pending or enabled, and
+  with every priority at 0, including the running one.
+- **Does taking a vector change anything?** Here it doesn't. The vector stays pending, and the
+  running priority stays as it is, until the trace says otherwise.
+
+## Rules that must always hold
+1. A vector that the arbiter returns is pending, enabled and strictly above the running priority.
+2. No eligible vector has a higher priority than the one returned, and among equals the
+   lowest-numbered wins.
+3. The arbiter answers none only when no vector is eligible.
+4. No wrong answer gets through a replay. The first one is reported, with its step and the masks
+   that exposed it.
+5. A trace line with a vector past 127 is rejected, and never wrapped onto another vector.
+6. A trace line changes what it names, and nothing else.
