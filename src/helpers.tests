@@ -1,8 +1,28 @@
-import ./registers { Event, Registers }
+import ./registers { Event, Registers, Vector }
 
 // The registers after these events, starting from reset.
 pub fn after(events: [Event]) -> Registers {
   var registers = Registers {}
   for event in events { registers.apply(event) }
   registers
+}
+
+// The events that make a vector pending and enabled, at this priority.
+pub fn request(vector: Vector, priority: Int) -> List<Event> {
+  [:priority(vector, priority), :enable(vector), :raise(vector)]
+}
+
+// A slow, plain arbiter, written from the spec's words. It calls none of the program's code.
+pub fn model_pick(state: Registers) -> Int? {
+  pending = state.pending.le_bytes()
+  enabled = state.enabled.le_bytes()
+  var eligible = List<Int>()
+  for vector in 0..128 {
+    bit = u8(1) << (vector % 8)
+    is_requested = (pending[vector / 8] & bit) != 0 and (enabled[vector / 8] & bit) != 0
+    if is_requested and state.priorities[vector] > state.running_priority { eligible.push(vector) }
+  }
+
+  highest = try eligible.map(vector => state.priorities[vector]).max()
+  eligible.filter(vector => state.priorities[vector] == highest).min()
 }

@@ -1,0 +1,52 @@
+// These tests call the real C code.
+import random
+import u128 { U128 }
+import ./helpers { after, model_pick, request }
+
+test "nothing is picked at reset" { expect Arbiter.pick(Registers {}) is none }
+
+test "each vector is picked only while it's pending, enabled and above the running priority" {
+  for vector in 0..128 {
+    ready = request(vector, 2) + [:running(1)]
+    expect Arbiter.pick(after(ready)) == vector
+    expect Arbiter.pick(after(ready + [:clear(vector)])) is none
+    expect Arbiter.pick(after(ready + [:disable(vector)])) is none
+    expect Arbiter.pick(after(ready + [:running(2)])) is none
+  }
+}
+
+test "of any two vectors the higher priority wins, and a tie goes to the lower vector" {
+  for high in 0..128 {
+    for low in 0..high {
+      expect Arbiter.pick(after(request(low, 5) + request(high, 6))) == high
+      expect Arbiter.pick(after(request(low, 6) + request(high, 5))) == low
+      expect Arbiter.pick(after(request(low, 5) + request(high, 5))) == low
+    }
+  }
+}
+
+test "priorities keep their sign and all 64 bits" {
+  lowest = Int.min_value()
+  highest = Int.max_value()
+  expect Arbiter.pick(after(request(3, 0) + [:running(-1)])) == 3
+  expect Arbiter.pick(after(request(3, -1))) is none
+  expect Arbiter.pick(after(request(3, 255) + request(4, 1 << 32))) == 4
+  expect Arbiter.pick(after(request(3, lowest) + [:running(lowest)])) is none
+  expect Arbiter.pick(after(request(3, lowest + 1) + [:running(lowest)])) == 3
+  expect Arbiter.pick(after(request(3, highest) + [:running(highest - 1)])) == 3
+  expect Arbiter.pick(after(request(3, highest) + [:running(highest)])) is none
+}
+
+test "any registers give the model's answer" (state: Registers) {
+  expect Arbiter.pick(state) == model_pick(state)
+}
+
+// Priorities that are drawn from all of Int seldom tie, so these come from a few levels.
+test "crowded registers give the model's answer" (pending: U128, enabled: U128, seed: Int) {
+  var rng = random.new(seed)
+  levels = 1 + rng.below(40)
+  var state = Registers { pending, enabled, running_priority: rng.below(levels + 1) - 1 }
+  for edit priority in state.priorities { priority = rng.below(levels) }
+
+  expect Arbiter.pick(state) == model_pick(state)
+}
