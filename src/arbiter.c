@@ -26,3 +26,7 @@ static IntOrNone arbiter_pick(Registers state) {
 
   return winner;
 }
+
+static IntOrNone arbiter_pick_unchecked(Registers state) {
+  return arbiter_pick(state);
+}

@@ -23,4 +23,7 @@ pub port Arbiter {
     guarded claim if result is none {
       every vector in 0..vector_count { not state.is_eligible(vector) }
     }
+
+  // The same call with no checks at all, to show what the arbiter says once `pick` has refused it.
+  pick_unchecked(state: Registers) readonly -> Int?
 }

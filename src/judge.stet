@@ -1,0 +1,69 @@
+// Asks the arbiter, and turns an answer that breaks its rules into a failure that can be reported.
+import tasks
+import ./arbiter { Arbiter }
+import ./registers { Registers, Vector, vector_count }
+
+// What the arbiter does when nothing checks it. The number needn't be a vector.
+pub type Reply = answered(Int?) | crashed
+
+// A guard doesn't keep the answer that it refuses, so `second_reply` comes from asking again.
+pub data WrongAnswer { state: Registers, second_reply: Reply }
+
+// Whether `vector` has a higher priority than `other`, or the same one and no higher a number.
+spec fn prevails(state: Registers, vector: Vector, other: Vector) -> Bool {
+  state.priorities[vector] > state.priorities[other]
+    or (state.priorities[vector] == state.priorities[other] and vector <= other)
+}
+
+// The only answer that the rules allow.
+pub fn right_answer(state: Registers) -> Vector? {
+  claim if result is some(chosen) { state.is_eligible(chosen) }
+  claim every other: Vector {
+    if state.is_eligible(other) { result is some(chosen) and prevails(state, chosen, other) }
+  }
+
+  var best: Vector? = none
+  for vector in 0..vector_count {
+    invariant if best is some(leader) { leader < vector and state.is_eligible(leader) }
+    invariant every seen in 0..vector {
+      if state.is_eligible(seen) { best is some(leader) and prevails(state, leader, seen) }
+    }
+
+    if not state.is_eligible(vector) { continue }
+    if best is some(rival) and state.priorities[rival] >= state.priorities[vector] { continue }
+    best = vector
+  }
+
+  best
+}
+
+// Returns the arbiter's answer if it's right, and otherwise fails with a WrongAnswer.
+pub fn ask(state: Registers) -> Vector? {
+  claim if succeeds { result == right_answer(state) }
+
+  // Whatever the C code does, a vector that isn't requested, or isn't urgent enough, never comes
+  // out.
+  claim if succeeds and result is some(chosen) {
+    state.is_pending(chosen)
+      and state.is_enabled(chosen)
+      and state.priorities[chosen] > state.running_priority
+  }
+
+  tasks.isolated(() => Arbiter.pick(state)) catch stop {
+    expect_panic(stop)
+    fail WrongAnswer { state, second_reply: ask_unchecked(state) }
+  }
+}
+
+fn ask_unchecked(state: Registers) -> Reply {
+  tasks.isolated(() => Reply.answered(Arbiter.pick_unchecked(state))) catch stop {
+    expect_panic(stop)
+    Reply.crashed
+  }
+}
+
+// A broken guard and a crash in C are both panics. Any other stop, such as running out of memory,
+// says nothing about the arbiter, and mustn't be reported as its mistake.
+fn expect_panic(stop: tasks.StopReport) {
+  if stop.reason != :panic { panic("a call of the arbiter was stopped from outside") }
+}

@@ -1,0 +1,80 @@
+import sim
+import ./helpers { after, model_pick, request }
+
+// Gives the same answer whatever it's asked.
+type Stuck { answer: Vector? }
+
+Stuck is Arbiter {
+  fn pick(self, _state: Registers) -> Vector? { @answer }
+  fn pick_unchecked(self, _state: Registers) -> Int? { @answer.map(vector => Int(vector)) }
+}
+
+type Crashing {}
+
+Crashing is Arbiter {
+  fn pick(self, _state: Registers) -> Vector? { panic("crashed") }
+  fn pick_unchecked(self, _state: Registers) -> Int? { panic("crashed") }
+}
+
+// Tries all 129 answers, and expects just one of them to be accepted.
+fn expect_only(right: Int?, state: Registers) {
+  sim.allow_panics(128)
+  for number in 0..=128 {
+    answer = Vector.of(number)
+    with Arbiter = Stuck { answer } {
+      if answer == right {
+        expect ask(state) == answer
+      } else {
+        expect ask(state) fails WrongAnswer { state, second_reply: :answered(answer) }
+      }
+    }
+  }
+}
+
+test "each way of being wrong is caught" {
+  state = after(
+    // not pending
+    request(10, 9)
+      + [:clear(10)]
+      // not enabled
+      + request(20, 9)
+      + [:disable(20)]
+      + request(30, 2)  // only at the running priority
+      + request(40, 3)  // outranked
+      // tied
+      + request(63, 4)
+      + request(64, 4)
+      + request(127, 4)
+      + [:running(2)]
+  )
+
+  expect_only(63, state)
+}
+
+test "only none is accepted when no vector is eligible" {
+  expect_only(none, after(request(0, 2) + request(127, 1) + [:running(2)]))
+}
+
+test "the first and the last vector can't be overlooked" {
+  vector: Vector = each(0, 127)
+  expect_only(vector, after(request(vector, 1)))
+  expect_only(vector, after(request(vector, 2) + request(50, 1)))
+}
+
+test "a tie between the first two vectors goes to 0" {
+  expect_only(0, after(request(0, 1) + request(1, 1)))
+}
+
+test "a crash is a wrong answer" with Arbiter = Crashing {} {
+  sim.allow_panics(2)
+  expect ask(Registers {}) fails WrongAnswer { second_reply: :crashed, .. }
+}
+
+test "the C arbiter is accepted, and says the same unchecked" (state: Registers) {
+  expect ask(state) == model_pick(state)
+  expect ask_unchecked(state) == :answered(model_pick(state))
+}
+
+test "the right answer is the model's" (state: Registers) {
+  expect right_answer(state) == model_pick(state)
+}
