@@ -1,0 +1,49 @@
+// Reads the lines of a trace, such as "raise 5" and "priority 5 3".
+must not panic
+
+import ./registers { Event, Vector }
+
+pub table BadLine  | message: Text {
+  unknown_event    | "expected raise V, clear V, enable V, disable V, priority V P or running P"
+  not_a_vector     | "a vector is a decimal number from 0 to 127"
+  vector_too_large | "the vector number is past 127"
+  not_a_priority   | "a priority is a decimal number that fits in a signed 64-bit integer"
+}
+
+// Returns none for a line that's blank or only a comment.
+pub fn parse_line(line: [u8]) -> Event? {
+  (content, _) = line.cut('#')
+  words = content.words().list()
+  if words.is_empty() { none } else { parse_event(words) }
+}
+
+fn parse_event(words: [[u8]]) -> Event {
+  // The vector is the very number that was written, so one past 127 can't be wrapped.
+  claim if succeeds
+      and result is :raise(vector)
+        | :clear(vector)
+        | :enable(vector)
+        | :disable(vector)
+        | :priority(vector, _) {
+    words.size >= 2 and words[1].parse_digits(10) == vector
+  }
+
+  match words {
+    ["raise", vector] => :raise(parse_vector(vector))
+    ["clear", vector] => :clear(parse_vector(vector))
+    ["enable", vector] => :enable(parse_vector(vector))
+    ["disable", vector] => :disable(parse_vector(vector))
+    ["priority", vector, priority] => :priority(parse_vector(vector), parse_priority(priority))
+    ["running", priority] => :running(parse_priority(priority))
+    else => fail BadLine.unknown_event
+  }
+}
+
+fn parse_vector(word: [u8]) -> Vector {
+  if not word.all(byte => byte.is_digit()) { fail BadLine.not_a_vector }
+
+  number = word.parse_digits(10) else fail BadLine.vector_too_large
+  Vector.of(number) else fail BadLine.vector_too_large
+}
+
+fn parse_priority(word: [u8]) -> Int { word.to_int() else fail BadLine.not_a_priority }

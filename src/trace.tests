@@ -1,0 +1,57 @@
+test "each event is read" {
+  expect parse_line("raise 0") == :raise(0)
+  expect parse_line("clear 127") == :clear(127)
+  expect parse_line("enable 64") == :enable(64)
+  expect parse_line("disable 010") == :disable(10)
+  expect parse_line("priority 5 300") == :priority(5, 300)
+  expect parse_line("running -1") == :running(-1)
+}
+
+test "blanks and comments are skipped" {
+  expect parse_line(each("", " \t", "# raise 500", "  #")) is none
+  expect parse_line("\tpriority  5\t3  # the timer") == :priority(5, 3)
+  expect parse_line(concat(["raise 5# ", [0xff]])) == :raise(5)
+}
+
+// Tries each event that names a vector.
+fn line_naming(vector: Str) -> Text {
+  each("raise V", "clear V", "enable V", "disable V", "priority V 1").replace("V", vector)
+}
+
+test "every vector is accepted" { expect parse_line(line_naming("{each(0..128)}")) is not none }
+
+// After 128, these are what would wrap to vector 5 in 7, 8, 32, 64 and 128 bits.
+test "a vector past 127 is rejected" {
+  vector = each(
+    "128",
+    "133",
+    "261",
+    "4294967301",
+    "18446744073709551621",
+    "340282366920938463463374607431768211461",
+  )
+
+  expect parse_line(line_naming(vector)) fails BadLine.vector_too_large
+}
+
+test "a vector is only decimal digits" {
+  vector = each("-1", "-0", "+5", "0x10", "5.0", "1_0", "five")
+  expect parse_line(line_naming(vector)) fails BadLine.not_a_vector
+}
+
+test "any 64-bit priority is read" (priority: Int) {
+  expect parse_line("running {priority}") == :running(priority)
+  expect parse_line("priority 1 {priority}") == :priority(1, priority)
+}
+
+test "a priority that doesn't fit is rejected" {
+  priority = each("9223372036854775808", "-9223372036854775809", "1.5", "-", "high")
+  expect parse_line("running {priority}") fails BadLine.not_a_priority
+  expect parse_line("priority 1 {priority}") fails BadLine.not_a_priority
+}
+
+test "an unknown event, or one with too few or too many numbers, is rejected" {
+  line =
+    each("take 5", "RAISE 5", "5", "raise", "raise 5 6", "priority 5", "running", "running 1 2")
+  expect parse_line(line) fails BadLine.unknown_event
+}
