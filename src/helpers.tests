@@ -1,3 +1,4 @@
+import ./arbiter { Arbiter }
 import ./registers { Event, Registers, Vector }
 
 // The registers after these events, starting from reset.
@@ -25,4 +26,25 @@ pub fn model_pick(state: Registers) -> Int? {
 
   highest = try eligible.map(vector => state.priorities[vector]).max()
   eligible.filter(vector => state.priorities[vector] == highest).min()
+}
+
+// An arbiter with a classic bug. It's right until there's a tie, which it gives to the highest
+// vector.
+pub data TiesGoHigh {}
+
+fn pick_highest(state: Registers) -> Vector? {
+  var best: Vector? = none, floor = state.running_priority
+  for vector in 0..128 {
+    if state.is_eligible(vector) and state.priorities[vector] >= floor {
+      best = vector
+      floor = state.priorities[vector]
+    }
+  }
+
+  best
+}
+
+pub TiesGoHigh is Arbiter {
+  fn pick(self, state: Registers) -> Vector? { pick_highest(state) }
+  fn pick_unchecked(self, state: Registers) -> Int? { pick_highest(state) }
 }

@@ -1,0 +1,46 @@
+import sim
+import ./arbiter { Arbiter }
+import ./helpers { TiesGoHigh, after, request }
+
+fn Replay.answers(edit self, lines: [Str]) -> List<Vector?> {
+  var answers = List<Vector?>()
+  for line in lines {
+    if @feed(line) is some(step) { answers.push(step.answer) }
+  }
+
+  answers
+}
+
+test "the arbiter is asked after each event" {
+  var replay = Replay.new()
+  expect replay.answers(["priority 9 1", "enable 9", "raise 9"]) == [none, none, 9]
+  expect replay.answers(["raise 100", "enable 100", "priority 100 2"]) == [9, 9, 100]
+  expect replay.answers(["running 2", "running 1", "clear 100", "running 0"])
+    == [none, 100, none, 9]
+  expect replay.answers(["disable 9", "enable 9"]) == [none, 9]
+  expect Arbiter.pick.calls.size == 12
+}
+
+test "blank lines and comments are lines, but not steps" {
+  var replay = Replay.new()
+  expect replay.answers(["# boot", "raise 1", "", "raise 2"]) == [none, none]
+  expect replay.lines == 4 and replay.steps == 2
+}
+
+test "a rejected line changes no register, and the arbiter isn't asked" {
+  var replay = Replay.new()
+  expect replay.feed("raise 133") fails trace.BadLine.vector_too_large
+  expect replay.state == Registers {} and replay.lines == 1 and replay.steps == 0
+  expect Arbiter.pick never called
+}
+
+test "a wrong answer fails at its own step, with the registers that exposed it"
+    with Arbiter = TiesGoHigh {} {
+  sim.allow_panics(1)
+  var replay = Replay.new()
+  _ = replay.answers(["priority 3 1", "enable 3", "raise 3", "", "priority 70 1", "enable 70"])
+
+  state = after(request(3, 1) + request(70, 1))
+  expect replay.feed("raise 70") fails judge.WrongAnswer { state, second_reply: :answered(70) }
+  expect replay.lines == 7 and replay.steps == 6
+}
