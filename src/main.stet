@@ -1,1 +1,58 @@
-fn main() {}
+// arbiter-replay [TRACE...]
+//
+// Replays each trace through the old C arbiter, and prints a verdict for it.
+import cli
+import io
+import system
+import ./judge
+import ./replay { Replay }
+import ./report
+import ./trace
+
+// Replays traces through the old interrupt arbiter, and checks every answer.
+data Options {
+  traces: List<cli.File>,  // standard input if there are none
+}
+
+Options is cli.Cli { traces as "TRACE" }
+
+// From best to worst. The worst outcome of any trace gives the exit code.
+table Outcome | exit_code: u8 {
+  all_right   | 0
+  wrong       | 1
+  not_checked | 2
+}
+
+fn complain(message: Str) -> Outcome {
+  Log.line("arbiter-replay: {system.unquoted_line(message)}")
+  :not_checked
+}
+
+// Stops at the trace's first wrong answer or bad line.
+fn check_trace(file: cli.File?) -> Outcome {
+  name: Str = if file is some(named) { named.text() } else { "stdin" }
+  var replay = Replay.new()
+  io.reader_or_stdin(file?.path()).each_line(line => { _ = replay.feed(line) }) catch e {
+    return match e {
+      judge.WrongAnswer(wrong) => {
+        Console.print("{name}:{replay.lines}: the arbiter was wrong at step {replay.steps}")
+        Console.print(report.evidence(wrong))
+        :wrong
+      }
+      trace.BadLine(bad) => complain("{name}:{replay.lines}: {bad.message}")
+      io.Error(reason) => complain("{reason}")
+    }
+  }
+
+  Console.print("{name}: {replay.steps.with_noun("step", "steps")}, no wrong answers")
+  :all_right
+}
+
+fn main() -> u8 {
+  options = cli.read<Options>("arbiter-replay") catch e { return cli.report(e) }
+  if options.traces.is_empty() { return check_trace(none).exit_code }
+
+  var worst: u8 = 0
+  for file in options.traces { worst = max(worst, check_trace(file).exit_code) }
+  worst
+}

@@ -1,0 +1,96 @@
+// These tests run the real main on a simulated machine.
+import sim
+import server/scenarios { CommandResult, run_command }
+import ./arbiter { Arbiter }
+import ./helpers { TiesGoHigh }
+
+// Vectors 3 and 70 tie at line 8, which is step 6, and still do at the next step.
+const tie = """
+  # Two devices share a level.
+  priority 3 1
+  enable 3
+  raise 3
+
+  priority 70 1
+  enable 70
+  raise 70
+  raise 5
+  """
+
+const files: List<(Str, [u8])> = [
+  ("tie", tie),
+  ("half", "priority 70 1\r\nenable 70\r\nraise 70\r\n"),
+  ("past", "raise 127\nraise 128\nnonsense\n"),
+]
+
+const tie_report = """
+  tie:8: the arbiter was wrong at step 6
+  pending           0x00000000000000400000000000000008
+  enabled           0x00000000000000400000000000000008
+  running priority  0
+  requested         vector 3 at priority 1
+  requested         vector 70 at priority 1
+  right answer      vector 3
+  asked again       vector 70
+
+  """
+
+const past_complaint = "arbiter-replay: past:2: the vector number is past 127\n"
+
+fn with_old_arbiter(scene: fn()) { scenarios.run(main, autostart: false, files: files, scene) }
+
+fn main_with_bug() -> u8 {
+  with Arbiter = TiesGoHigh {} { main() }
+}
+
+fn with_buggy_arbiter(scene: fn()) {
+  sim.allow_panics(1)
+  scenarios.run(main_with_bug, autostart: false, files: files, scene)
+}
+
+test "the old arbiter passes, from files or standard input" with scenarios {
+  with_old_arbiter(() => {
+    expect run_command("tie half") == CommandResult {
+      stdout: "tie: 7 steps, no wrong answers\nhalf: 3 steps, no wrong answers\n",
+    }
+
+    expect run_command("", input: "raise 1")
+      == CommandResult { stdout: "stdin: 1 step, no wrong answers\n" }
+    expect run_command("", input: "")
+      == CommandResult { stdout: "stdin: 0 steps, no wrong answers\n" }
+  })
+}
+
+test "only the first wrong step is printed, with its masks" with scenarios {
+  with_buggy_arbiter(() => {
+    expect run_command("tie") == CommandResult { exit_code: 1, stdout: tie_report }
+  })
+}
+
+// If `half` went on from where `tie` stopped, it would have a tie too.
+test "each trace starts from reset, and a good one doesn't hide a wrong one" with scenarios {
+  with_buggy_arbiter(() => {
+    expect run_command("tie half")
+      == CommandResult { exit_code: 1, stdout: tie_report + "half: 3 steps, no wrong answers\n" }
+  })
+}
+
+test "a vector past 127 ends its trace with no verdict" with scenarios {
+  with_old_arbiter(() => {
+    expect run_command("past") == CommandResult { exit_code: 2, stderr: past_complaint }
+  })
+}
+
+test "a rejected trace doesn't stop the next from being checked" with scenarios {
+  with_buggy_arbiter(() => {
+    expect run_command("past tie")
+      == CommandResult { exit_code: 2, stdout: tie_report, stderr: past_complaint }
+  })
+}
+
+test "a trace that can't be read doesn't pass" with scenarios {
+  with_old_arbiter(() => {
+    expect run_command("x")
+      == CommandResult { exit_code: 2, stderr: "arbiter-replay: \"x\": no such file or folder\n" }
+  })
+}
