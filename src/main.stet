@@ -1,4 +1,4 @@
-// arbiter-replay [TRACE...]
+// arbiter-replay [--answers] [TRACE...]
 //
 // Replays each trace through the old C arbiter, and prints a verdict for it.
 import cli
@@ -12,6 +12,7 @@ import ./trace
 // Replays traces through the old interrupt arbiter, and checks every answer.
 data Options {
   traces: List<cli.File>,  // standard input if there are none
+  answers: Bool,           // print the arbiter's answer at each step
 }
 
 Options is cli.Cli { traces as "TRACE" }
@@ -29,10 +30,15 @@ fn complain(message: Str) -> Outcome {
 }
 
 // Stops at the trace's first wrong answer or bad line.
-fn check_trace(file: cli.File?) -> Outcome {
+fn check_trace(file: cli.File?, shows_answers: Bool) -> Outcome {
   name: Str = if file is some(named) { named.text() } else { "stdin" }
   var replay = Replay.new()
-  io.reader_or_stdin(file?.path()).each_line(line => { _ = replay.feed(line) }) catch e {
+  io.reader_or_stdin(file?.path()).each_line(line => {
+    step = replay.feed(line) else return
+    if shows_answers {
+      Console.print("step {step.number}: {report.answer_text(step.answer)}")
+    }
+  }) catch e {
     return match e {
       judge.WrongAnswer(wrong) => {
         Console.print("{name}:{replay.lines}: the arbiter was wrong at step {replay.steps}")
@@ -50,9 +56,12 @@ fn check_trace(file: cli.File?) -> Outcome {
 
 fn main() -> u8 {
   options = cli.read<Options>("arbiter-replay") catch e { return cli.report(e) }
-  if options.traces.is_empty() { return check_trace(none).exit_code }
+  if options.traces.is_empty() { return check_trace(none, options.answers).exit_code }
 
   var worst: u8 = 0
-  for file in options.traces { worst = max(worst, check_trace(file).exit_code) }
+  for file in options.traces {
+    worst = max(worst, check_trace(file, options.answers).exit_code)
+  }
+
   worst
 }

@@ -1,8 +1,10 @@
 // These tests run the real main on a simulated machine.
 import sim
+import u128 { U128 }
 import server/scenarios { CommandResult, run_command }
 import ./arbiter { Arbiter }
-import ./helpers { TiesGoHigh }
+import ./helpers { TiesGoHigh, model_pick }
+import ./registers { Registers }
 
 // Vectors 3 and 70 tie at line 8, which is step 6, and still do at the next step.
 const tie = """
@@ -92,5 +94,71 @@ test "a trace that can't be read doesn't pass" with scenarios {
   with_old_arbiter(() => {
     expect run_command("x")
       == CommandResult { exit_code: 2, stderr: "arbiter-replay: \"x\": no such file or folder\n" }
+  })
+}
+
+test "--answers prints each answer up to the wrong one" with scenarios {
+  with_buggy_arbiter(() => {
+    answers = "step 1: none\nstep 2: none\nstep 3: vector 3\nstep 4: vector 3\nstep 5: vector 3\n"
+    expect run_command("--answers tie")
+      == CommandResult { exit_code: 1, stdout: answers + tie_report }
+  })
+}
+
+// Generated traces use a few vectors, at the edges of each half of a mask, so that they compete.
+table Device | vector: Int {
+  first      | 0
+  end_of_low | 63
+  first_high | 64
+  last       | 127
+}
+
+type Action = raise | clear | enable | disable | priority | running
+type Level = Int where -1 <= it <= 2
+data Line { action: Action, device: Device, level: Level }
+
+fn Line.text(self) -> Text {
+  match @action {
+    :priority => "priority {@device.vector} {@level}"
+    :running => "running {@level}"
+    :raise | :clear | :enable | :disable => "{@action.name} {@device.vector}"
+  }
+}
+
+fn Line.apply_to_model(self, edit model: Registers) {
+  bit = U128 { low: 1 }.shl(@device.vector)
+  match @action {
+    :raise => model.pending = model.pending.bit_or(bit)
+    :clear => model.pending = model.pending.bit_and(bit.bit_not())
+    :enable => model.enabled = model.enabled.bit_or(bit)
+    :disable => model.enabled = model.enabled.bit_and(bit.bit_not())
+    :priority => model.priorities[@device.vector] = @level
+    :running => model.running_priority = @level
+  }
+}
+
+test "a generated trace gets the model's answers" (drawn: List<Line>) with scenarios {
+  // Every device starts out eligible, so that even a short trace has something to arbitrate.
+  var lines = List<Line>()
+  for device in Device.all {
+    for action in [Action.priority, :enable, :raise] {
+      lines.push(Line { action, device, level: 1 })
+    }
+  }
+
+  lines.extend(drawn)
+
+  var model = Registers {}, expected = ""
+  for index, line in lines {
+    line.apply_to_model(edit model)
+    answer = if model_pick(model) is some(vector) { "vector {vector}" } else { "none" }
+    expected.add("step {index + 1}: {answer}\n")
+  }
+
+  expected.add("stdin: {lines.size} steps, no wrong answers\n")
+
+  input = lines.map(line => line.text()).join("\n")
+  with_old_arbiter(() => {
+    expect run_command("--answers", input: input) == CommandResult { stdout: expected }
   })
 }
