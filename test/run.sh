@@ -1,0 +1,52 @@
+#!/bin/sh
+# Runs the built program, $PROGRAM, with the real C arbiter. It runs in an empty folder.
+set -eu
+
+# Runs a command, saves what it prints in the files out and err, and checks its exit code.
+expect_exit() {
+  expected_code=$1
+  shift
+  code=0
+  "$@" > out 2> err || code=$?
+  if [ "$code" != "$expected_code" ]; then
+    echo "$*: expected exit code $expected_code, but got $code: $(cat err)"
+    exit 1
+  fi
+}
+
+cp "$(dirname "$0")/../traces/nested.trace" .
+expect_exit 0 "$PROGRAM" --answers nested.trace
+diff - out <<'END'
+step 1: none
+step 2: none
+step 3: none
+step 4: none
+step 5: none
+step 6: none
+step 7: vector 70
+step 8: vector 3
+step 9: vector 70
+step 10: none
+step 11: vector 127
+step 12: none
+step 13: vector 70
+nested.trace: 13 steps, no wrong answers
+END
+
+echo 'raise 128' | expect_exit 2 "$PROGRAM"
+echo 'arbiter-replay: stdin:1: the vector number is past 127' | diff - err
+test ! -s out
+
+# A long trace of random events, over all 128 vectors.
+awk 'BEGIN {
+  srand(1)
+  split("raise raise clear enable enable disable", events)
+  for (step = 0; step < 300000; step++) {
+    kind = 1 + int(rand() * 8); vector = int(rand() * 128); priority = int(rand() * 16)
+    if (kind == 7) print "priority", vector, priority
+    else if (kind == 8) print "running", priority
+    else print events[kind], vector
+  }
+}' > long
+expect_exit 0 "$PROGRAM" long
+echo 'long: 300,000 steps, no wrong answers' | diff - out
