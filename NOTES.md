@@ -20,3 +20,11 @@
    that exposed it.
 5. A trace line with a vector past 127 is rejected, and never wrapped onto another vector.
 6. A trace line changes what it names, and nothing else.
+
+## Other rules
+- A crash of the arbiter counts as a wrong answer at that step, and so does a number that isn't a
+  vector. A call has no time limit, so an arbiter that hangs would hang the replay.
+- A trace ends at its first wrong answer or bad line, and the rest of it isn't read. Later traces are
+  still replayed.
+- If one trace has a wrong answer and another is rejected, the exit code is 2.
+- An empty trace passes, with 0 steps.
