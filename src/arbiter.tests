@@ -1,7 +1,6 @@
 // These tests call the real C code.
-import random
 import u128 { U128 }
-import ./helpers { after, model_pick, request }
+import ./helpers { after, crowded, model_pick, request }
 
 test "nothing is picked at reset" { expect Arbiter.pick(Registers {}) is none }
 
@@ -41,12 +40,7 @@ test "any registers give the model's answer" (state: Registers) {
   expect Arbiter.pick(state) == model_pick(state)
 }
 
-// Priorities that are drawn from all of Int seldom tie, so these come from a few levels.
 test "crowded registers give the model's answer" (pending: U128, enabled: U128, seed: Int) {
-  var rng = random.new(seed)
-  levels = 1 + rng.below(40)
-  var state = Registers { pending, enabled, running_priority: rng.below(levels + 1) - 1 }
-  for edit priority in state.priorities { priority = rng.below(levels) }
-
+  state = crowded(pending, enabled, seed)
   expect Arbiter.pick(state) == model_pick(state)
 }

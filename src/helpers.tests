@@ -1,3 +1,5 @@
+import random
+import u128 { U128 }
 import ./arbiter { Arbiter }
 import ./registers { Event, Registers, Vector }
 
@@ -11,6 +13,15 @@ pub fn after(events: [Event]) -> Registers {
 // The events that make a vector pending and enabled, at this priority.
 pub fn request(vector: Vector, priority: Int) -> List<Event> {
   [:priority(vector, priority), :enable(vector), :raise(vector)]
+}
+
+// Priorities that are drawn from all of Int seldom tie, so these come from a few levels.
+pub fn crowded(pending: U128, enabled: U128, seed: Int) -> Registers {
+  var rng = random.new(seed)
+  levels = 1 + rng.below(40)
+  var state = Registers { pending, enabled, running_priority: rng.below(levels + 1) - 1 }
+  for edit priority in state.priorities { priority = rng.below(levels) }
+  state
 }
 
 // A slow, plain arbiter, written from the spec's words. It calls none of the program's code.

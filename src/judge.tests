@@ -1,5 +1,6 @@
 import sim
-import ./helpers { after, model_pick, request }
+import u128 { U128 }
+import ./helpers { after, crowded, model_pick, request }
 
 // Gives the same answer whatever it's asked.
 type Stuck { answer: Vector? }
@@ -77,4 +78,14 @@ test "the C arbiter is accepted, and says the same unchecked" (state: Registers)
 
 test "the right answer is the model's" (state: Registers) {
   expect right_answer(state) == model_pick(state)
+}
+
+test "on crowded registers, the model's answer is right and is accepted" (
+  pending: U128,
+  enabled: U128,
+  seed: Int,
+) {
+  state = crowded(pending, enabled, seed)
+  expect right_answer(state) == model_pick(state)
+  expect ask(state) == model_pick(state)
 }

@@ -51,6 +51,12 @@ pub fn Registers.is_pending(self, vector: Vector) -> Bool { has_bit(@pending, ve
 pub fn Registers.is_enabled(self, vector: Vector) -> Bool { has_bit(@enabled, vector) }
 
 pub fn Registers.is_eligible(self, vector: Vector) -> Bool {
+  // The guards and the claims about them all call this, so it's pinned to the masks themselves.
+  claim result
+    == (has_bit(@pending, vector)
+      and has_bit(@enabled, vector)
+      and @running_priority < @priorities[vector])
+
   @is_pending(vector) and @is_enabled(vector) and @priorities[vector] > @running_priority
 }
 
