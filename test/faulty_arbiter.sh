@@ -1,0 +1,79 @@
+#!/bin/sh
+# Builds a copy of the program whose C has the faults in faults.c, and checks that each is reported
+# at the step where it strikes. A stand-in written in Stet couldn't crash a process or write over
+# its arguments. This runs in an empty folder.
+set -eu
+
+project=$(dirname "$0")/..
+mkdir src
+cp "$project/package.stet" .
+cp "$project"/src/*.stet src
+sed 's/arbiter_pick/sound_pick/' "$project/src/arbiter.c" | cat - "$project/test/faults.c" > src/arbiter.c
+stet build > build.log 2>&1 || { cat build.log; exit 1; }
+
+# Vectors 3 and 70 tie, so 3 is the right answer from step 3 on.
+cat > sound <<'END'
+priority 3 1
+enable 3
+raise 3
+priority 70 1
+enable 70
+raise 70
+END
+
+# Writes a trace whose step 8 turns on fault number $1. $2 is the number for ANSWER_AS_TOLD.
+write_trace() {
+  { cat sound; printf 'priority 125 %s\npriority 126 %s\nraise 5\n' "$2" "$1"; } > faulty
+}
+
+# Replays `faulty` and then `sound`, and expects the exit code $1 and the output on standard input.
+# The second trace shows that the arbiter can still be asked, even after its process has died.
+expect_replay() {
+  code=0
+  tmp/main faulty sound < /dev/null > out 2> err || code=$?
+  if ! diff - out || [ "$code" != "$1" ]; then
+    echo "expected exit code $1, and got $code, for this trace:"
+    cat faulty err
+    exit 1
+  fi
+}
+
+# Expects fault number $1 to be reported at step 8, with $2 as what the arbiter did.
+expect_caught() {
+  write_trace "$1" "${3:-0}"
+  expect_replay 1 <<END
+faulty:8: the arbiter was wrong at step 8
+pending           0x00000000000000400000000000000008
+enabled           0x00000000000000400000000000000008
+running priority  0
+requested         vector 3 at priority 1
+requested         vector 70 at priority 1
+right answer      vector 3
+asked again       $2
+sound: 6 steps, no wrong answers
+END
+}
+
+expect_passes() {
+  write_trace "$1" "${2:-0}"
+  expect_replay 0 <<'END'
+faulty: 9 steps, no wrong answers
+sound: 6 steps, no wrong answers
+END
+}
+
+expect_caught 1 'it crashed'  # CRASH
+expect_caught 2 'it crashed'  # ABORT
+expect_caught 3 'it crashed'  # EXIT_WITH_ZERO
+
+# ANSWER_AS_TOLD. From 131 on, each number would wrap to the right answer in 7, 8, 32 or 63 bits.
+expect_passes 4 3
+for number in 70 4 128 -1 131 -125 259 4294967299 -9223372036854775805; do
+  expect_caught 4 "vector $number" "$number"
+done
+
+# The answer is judged on the trace's registers, and the report shows those, whatever C did to its own.
+expect_caught 5 'vector 70'  # FORGE_PRIORITY
+expect_caught 6 none         # FORGE_PENDING
+expect_caught 7 none         # FORGE_RUNNING_PRIORITY
+expect_passes 8              # SCRIBBLE_AFTER_PICKING, which mustn't reach the next step
