@@ -1,4 +1,4 @@
-// The old interrupt arbiter. arbiter.stet declares its functions, and has the rules for its answers.
+// The old interrupt arbiter. arbiter.stet declares its function, and rules.stet checks its answers.
 #include "stet.h"
 
 // Returns the eligible vector with the highest priority, and the lowest-numbered among equals.
@@ -25,8 +25,4 @@ static IntOrNone arbiter_pick(Registers state) {
   }
 
   return winner;
-}
-
-static IntOrNone arbiter_pick_unchecked(Registers state) {
-  return arbiter_pick(state);
 }

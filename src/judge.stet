@@ -2,12 +2,12 @@
 import tasks
 import ./arbiter { Arbiter }
 import ./registers { Registers, Vector, vector_count }
+import ./rules
 
-// What the arbiter does when nothing checks it. The number needn't be a vector.
+// What the arbiter did when it was asked. The number needn't be a vector.
 pub type Reply = answered(Int?) | crashed
 
-// A guard doesn't keep the answer that it refuses, so `second_reply` comes from asking again.
-pub data WrongAnswer { state: Registers, second_reply: Reply }
+pub data WrongAnswer { state: Registers, reply: Reply }
 
 // Whether `vector` has a higher priority than `other`, or the same one and no higher a number.
 spec fn prevails(state: Registers, vector: Vector, other: Vector) -> Bool {
@@ -49,16 +49,14 @@ pub fn ask(state: Registers) -> Vector? {
       and state.priorities[chosen] > state.running_priority
   }
 
-  tasks.isolated(() => Arbiter.pick(state)) catch stop {
+  answer = tasks.isolated(() => Arbiter.pick(state)) catch stop {
     expect_panic(stop)
-    fail WrongAnswer { state, second_reply: ask_unchecked(state) }
+    fail WrongAnswer { state, reply: :crashed }
   }
-}
 
-fn ask_unchecked(state: Registers) -> Reply {
-  tasks.isolated(() => Reply.answered(Arbiter.pick_unchecked(state))) catch stop {
+  tasks.isolated(() => rules.enforce(state, answer)) catch stop {
     expect_panic(stop)
-    Reply.crashed
+    fail WrongAnswer { state, reply: :answered(answer) }
   }
 }
 

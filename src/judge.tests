@@ -3,18 +3,16 @@ import u128 { U128 }
 import ./helpers { after, crowded, model_pick, request }
 
 // Gives the same answer whatever it's asked.
-type Stuck { answer: Vector? }
+type Stuck { answer: Int? }
 
 Stuck is Arbiter {
-  fn pick(self, _state: Registers) -> Vector? { @answer }
-  fn pick_unchecked(self, _state: Registers) -> Int? { @answer.map(vector => Int(vector)) }
+  fn pick(self, _state: Registers) -> Int? { @answer }
 }
 
 type Crashing {}
 
 Crashing is Arbiter {
-  fn pick(self, _state: Registers) -> Vector? { panic("crashed") }
-  fn pick_unchecked(self, _state: Registers) -> Int? { panic("crashed") }
+  fn pick(self, _state: Registers) -> Int? { panic("crashed") }
 }
 
 // Tries all 129 answers, and expects just one of them to be accepted.
@@ -26,7 +24,7 @@ fn expect_only(right: Int?, state: Registers) {
       if answer == right {
         expect ask(state) == answer
       } else {
-        expect ask(state) fails WrongAnswer { state, second_reply: :answered(answer) }
+        expect ask(state) fails WrongAnswer { state, reply: :answered(answer) }
       }
     }
   }
@@ -66,15 +64,22 @@ test "a tie between the first two vectors goes to 0" {
   expect_only(0, after(request(0, 1) + request(1, 1)))
 }
 
-test "a crash is a wrong answer" with Arbiter = Crashing {} {
-  sim.allow_panics(2)
-  expect ask(Registers {}) fails WrongAnswer { second_reply: :crashed, .. }
+// From 131 on, each would wrap to the right answer in 7, 8, 32 or 63 bits.
+test "a number that isn't a vector is a wrong answer, and is kept as it was given" {
+  sim.allow_panics(1)
+  state = each(Registers {}, after(request(3, 1)))
+  answer = each(-1, 128, Int.max_value(), 131, -125, 259, (1 << 32) + 3, Int.min_value() + 3)
+  with Arbiter = Stuck { answer } {
+    expect ask(state) fails WrongAnswer { state, reply: :answered(answer) }
+  }
 }
 
-test "the C arbiter is accepted, and says the same unchecked" (state: Registers) {
-  expect ask(state) == model_pick(state)
-  expect ask_unchecked(state) == :answered(model_pick(state))
+test "a crash is a wrong answer" with Arbiter = Crashing {} {
+  sim.allow_panics(1)
+  expect ask(Registers {}) fails WrongAnswer { reply: :crashed, .. }
 }
+
+test "the C arbiter is accepted" (state: Registers) { expect ask(state) == model_pick(state) }
 
 test "the right answer is the model's" (state: Registers) {
   expect right_answer(state) == model_pick(state)

@@ -3,7 +3,7 @@ import sim
 import u128 { U128 }
 import server/scenarios { CommandResult, run_command }
 import ./arbiter { Arbiter }
-import ./helpers { TiesGoHigh, model_pick }
+import ./helpers { Glitch, TiesGoHigh, model_pick }
 import ./registers { Registers }
 
 // Vectors 3 and 70 tie at line 8, which is step 6, and still do at the next step.
@@ -33,7 +33,7 @@ const tie_report = """
   requested         vector 3 at priority 1
   requested         vector 70 at priority 1
   right answer      vector 3
-  asked again       vector 70
+  arbiter's answer  vector 70
 
   """
 
@@ -65,6 +65,17 @@ test "the old arbiter passes, from files or standard input" with scenarios {
 
 test "only the first wrong step is printed, with its masks" with scenarios {
   with_buggy_arbiter(() => {
+    expect run_command("tie") == CommandResult { exit_code: 1, stdout: tie_report }
+  })
+}
+
+fn main_with_glitch() -> u8 {
+  with Arbiter = Glitch(6, 70) { main() }
+}
+
+test "an answer that's wrong only once is the one in the report" with scenarios {
+  sim.allow_panics(1)
+  scenarios.run(main_with_glitch, autostart: false, files: files, () => {
     expect run_command("tie") == CommandResult { exit_code: 1, stdout: tie_report }
   })
 }

@@ -1,6 +1,6 @@
 import sim
 import ./arbiter { Arbiter }
-import ./helpers { TiesGoHigh, after, request }
+import ./helpers { Glitch, TiesGoHigh, after, request }
 
 fn Replay.answers(edit self, lines: [Str]) -> List<Vector?> {
   var answers = List<Vector?>()
@@ -41,6 +41,19 @@ test "a wrong answer fails at its own step, with the registers that exposed it"
   _ = replay.answers(["priority 3 1", "enable 3", "raise 3", "", "priority 70 1", "enable 70"])
 
   state = after(request(3, 1) + request(70, 1))
-  expect replay.feed("raise 70") fails judge.WrongAnswer { state, second_reply: :answered(70) }
+  expect replay.feed("raise 70") fails judge.WrongAnswer { state, reply: :answered(70) }
   expect replay.lines == 7 and replay.steps == 6
+}
+
+test "one wrong answer is caught at any step, and the arbiter gets no second try" {
+  sim.allow_panics(1)
+  lines = ["priority 3 1", "enable 3", "raise 3", "priority 70 1", "enable 70", "raise 70"]
+  step = each(1..=6)
+  state = after((request(3, 1) + request(70, 1)).first_items(step))
+  answer: Int? = each(70, 128, if step < 3 { 3 } else { none })
+  with Arbiter = Glitch(step, answer) {
+    var replay = Replay.new()
+    expect replay.answers(lines) fails judge.WrongAnswer { state, reply: :answered(answer) }
+    expect replay.steps == step and Arbiter.pick.calls.size == step
+  }
 }

@@ -31,6 +31,6 @@ pub fn evidence(wrong: WrongAnswer) -> Text {
   }
 
   text.add("right answer      {answer_text(judge.right_answer(state))}\n")
-  text.add("asked again       {reply_text(wrong.second_reply)}")
+  text.add("arbiter's answer  {reply_text(wrong.reply)}")
   text
 }

@@ -50,7 +50,3 @@ static IntOrNone arbiter_pick(Registers state) {
 
   return sound_pick(state);
 }
-
-static IntOrNone arbiter_pick_unchecked(Registers state) {
-  return arbiter_pick(state);
-}

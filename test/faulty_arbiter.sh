@@ -49,7 +49,7 @@ running priority  0
 requested         vector 3 at priority 1
 requested         vector 70 at priority 1
 right answer      vector 3
-asked again       $2
+arbiter's answer  $2
 sound: 6 steps, no wrong answers
 END
 }
