@@ -37,6 +37,14 @@ pub fn right_answer(state: Registers) -> Vector? {
   best
 }
 
+// The guards never refuse the right answer. This is only here for its claim, which can't be written
+// with a condition on `enforce` itself.
+fn enforce_right_answer(state: Registers) -> Vector? {
+  claim never panics
+
+  rules.enforce(state, right_answer(state))
+}
+
 // Returns the arbiter's answer if it's right, and otherwise fails with a WrongAnswer.
 pub fn ask(state: Registers) -> Vector? {
   claim if succeeds { result == right_answer(state) }
@@ -47,6 +55,19 @@ pub fn ask(state: Registers) -> Vector? {
     state.is_pending(chosen)
       and state.is_enabled(chosen)
       and state.priorities[chosen] > state.running_priority
+  }
+
+  // The arbiter is asked once, about these registers, and it's that answer which passes or is
+  // reported.
+  claim Arbiter.pick.calls.size <= 1
+  claim before Arbiter.pick(asked) { asked == state }
+  claim if succeeds {
+    any Arbiter.pick(_) returned said { said == result }
+  }
+
+  claim if fails WrongAnswer(wrong) { wrong.state == state }
+  claim if fails WrongAnswer { reply: :answered(reported), .. } {
+    any Arbiter.pick(_) returned said { said == reported }
   }
 
   answer = tasks.isolated(() => Arbiter.pick(state)) catch stop {

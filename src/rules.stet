@@ -37,5 +37,7 @@ Heard is Rules {
 
 // Returns the answer if it meets the rules, and otherwise panics.
 pub fn enforce(state: Registers, answer: Int?) -> Vector? {
+  claim result == answer
+
   with Rules = Heard { answer } { Rules.pick(state) }
 }
