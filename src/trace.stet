@@ -2,6 +2,7 @@
 must not panic
 
 import ./registers { Event, Vector }
+import ./trace_format { has_vector_past_127, is_blank, spells }
 
 pub table BadLine  | message: Text {
   unknown_event    | "expected raise V, clear V, enable V, disable V, priority V P or running P"
@@ -12,6 +13,16 @@ pub table BadLine  | message: Text {
 
 // Returns none for a line that's blank or only a comment.
 pub fn parse_line(line: [u8]) -> Event? {
+  // A line is skipped just when it's blank, and is read as an event just when it spells that one.
+  // So every other line is rejected.
+  claim (succeeds and result is none) == is_blank(line)
+  claim if succeeds and result is some(event) { spells(line, event) }
+  claim every event: Event {
+    if spells(line, event) { succeeds and result == event }
+  }
+
+  claim if has_vector_past_127(line) { fails }
+
   (content, _) = line.cut('#')
   words = content.words().list()
   if words.is_empty() { none } else { parse_event(words) }

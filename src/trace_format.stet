@@ -1,0 +1,45 @@
+// What a trace line means, as README.md gives it. This is only for claims, and shares no code with
+// the reader in trace.stet.
+import ./registers { Event }
+
+// The words before any comment.
+spec fn words_of(line: [u8]) -> List<List<u8>> { line[..line.find('#') else line.size].word_list() }
+
+spec fn is_decimal(word: [u8]) -> Bool {
+  word.size > 0 and every byte in word { '0' <= byte <= '9' }
+}
+
+// A spec's numbers have no limit, so nothing can wrap here.
+spec fn spells_vector(word: [u8], vector: Int) -> Bool {
+  is_decimal(word) and value_of_digits(word, 10) == vector
+}
+
+// Whether the line is blank or only a comment.
+pub spec fn is_blank(line: [u8]) -> Bool { words_of(line).size == 0 }
+
+// Whether the line is a way to write this event.
+pub spec fn spells(line: [u8], event: Event) -> Bool {
+  words = words_of(line)
+  match event {
+    :raise(vector) => words.size == 2 and words[0] == "raise" and spells_vector(words[1], vector)
+    :clear(vector) => words.size == 2 and words[0] == "clear" and spells_vector(words[1], vector)
+    :enable(vector) => words.size == 2 and words[0] == "enable" and spells_vector(words[1], vector)
+    :disable(vector) =>
+      words.size == 2 and words[0] == "disable" and spells_vector(words[1], vector)
+    :priority(vector, priority) => words.size == 3
+      and words[0] == "priority"
+      and spells_vector(words[1], vector)
+      and parsed_int(words[2]) == priority
+    :running(priority) =>
+      words.size == 2 and words[0] == "running" and parsed_int(words[1]) == priority
+  }
+}
+
+// Whether the line has a number past 127, of any length, where a vector goes.
+pub spec fn has_vector_past_127(line: [u8]) -> Bool {
+  words = words_of(line)
+  words.size >= 2
+    and words[0] != "running"
+    and is_decimal(words[1])
+    and value_of_digits(words[1], 10) > 127
+}
