@@ -1,8 +1,10 @@
 // Replays one trace a line at a time, from reset, and has the arbiter's answer checked at each
 // step.
+import ./arbiter { Arbiter }
 import ./judge
-import ./registers { Registers, Vector }
+import ./registers { Event, Registers, Vector }
 import ./trace
+import ./trace_format { has_vector_past_127, is_blank, spells }
 
 // A step is a line that has an event. Steps and lines both count from 1.
 pub data Step { number: Size, answer: Vector? }
@@ -16,6 +18,12 @@ pub type Replay {
 
 pub fn Replay.new() -> Replay { Replay {} }
 
+// This is only for claims. Those on `apply` say what it changes.
+fn applied(take state: Registers, event: Event) -> Registers {
+  state.apply(event)
+  state
+}
+
 // Returns none if the line has no event. Fails with a trace.BadLine or a judge.WrongAnswer.
 pub fn Replay.feed(edit self, line: [u8]) -> Step? {
   // A step that passes had the right answer, for the registers as its line left them.
@@ -25,6 +33,40 @@ pub fn Replay.feed(edit self, line: [u8]) -> Step? {
 
   // The registers never change without a step.
   claim if succeeds and result is none { @state == old @state and @steps == old @steps }
+
+  // A line that spells an event is a step, which applies that event and no other, and is judged.
+  claim every event: Event {
+    if spells(line, event) {
+      @state == applied(old @state, event)
+        and @steps == old @steps + 1
+        and (fails judge.WrongAnswer or (succeeds and result is not none))
+    }
+  }
+
+  // Any other line changes nothing. It's skipped if it's blank, and otherwise rejected.
+  claim if every event: Event { not spells(line, event) } {
+    @state == old @state
+      and @steps == old @steps
+      and if is_blank(line) { succeeds and result is none } else { fails trace.BadLine }
+  }
+
+  // A number past 127 never reaches another vector's bits or priority.
+  claim if has_vector_past_127(line) { fails trace.BadLine and @state == old @state }
+
+  // What passes or is reported is the arbiter's only answer, to the registers after this line.
+  claim Arbiter.pick.calls.size <= 1
+  claim if succeeds and result is some(step) {
+    any Arbiter.pick(asked) returned said { asked == @state and said == step.answer }
+  }
+
+  claim if fails judge.WrongAnswer(wrong) {
+    wrong.state == @state
+      and if wrong.reply is :answered(reported) {
+        any Arbiter.pick(asked) returned said { asked == @state and said == reported }
+      }
+  }
+
+  claim @lines == old @lines + 1
 
   @lines += 1
   event = try trace.parse_line(line)
