@@ -4,10 +4,14 @@
 import cli
 import io
 import system
+import ./arbiter { Arbiter }
 import ./judge
 import ./replay { Replay }
 import ./report
 import ./trace
+
+// No answer gets round the checks.
+claim never uses Arbiter except [judge.ask]
 
 // Replays traces through the old interrupt arbiter, and checks every answer.
 data Options {
@@ -31,6 +35,11 @@ fn complain(message: Str) -> Outcome {
 
 // Stops at the trace's first wrong answer or bad line.
 fn check_trace(file: cli.File?, shows_answers: Bool) -> Outcome {
+  // No line is replayed after one that fails, and the verdict says how it failed.
+  claim before Replay.feed(_, _) { Replay.feed never failed }
+  claim if result is :all_right { Replay.feed never failed }
+  claim (result is :wrong) == (Replay.feed failed judge.WrongAnswer)
+
   name: Str = if file is some(named) { named.text() } else { "stdin" }
   var replay = Replay.new()
   io.reader_or_stdin(file?.path()).each_line(line => {
@@ -55,6 +64,11 @@ fn check_trace(file: cli.File?, shows_answers: Bool) -> Outcome {
 }
 
 fn main() -> u8 {
+  // A wrong answer or a rejected line, in any trace, is never hidden from the exit code.
+  claim if result == 0 { judge.ask never failed and trace.parse_line never failed }
+  claim if trace.parse_line failed { result == 2 }
+  claim if result == 1 { judge.ask failed }
+
   options = cli.read<Options>("arbiter-replay") catch e { return cli.report(e) }
   if options.traces.is_empty() { return check_trace(none, options.answers).exit_code }
 
