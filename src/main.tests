@@ -101,6 +101,27 @@ test "a rejected trace doesn't stop the next from being checked" with scenarios 
   })
 }
 
+test "a rejected trace after a wrong one still gives exit code 2" with scenarios {
+  with_buggy_arbiter(() => {
+    expect run_command("tie past")
+      == CommandResult { exit_code: 2, stdout: tie_report, stderr: past_complaint }
+  })
+}
+
+test "lines are counted however they end, and however long they are" with scenarios {
+  ending = each("\n", "\r\n")
+  start = each("", "\u{feff}")
+  long_comment = "raise 1 #{" ".repeat(200_000)}raise 128"
+  input = start + ["raise 0", "", long_comment, "# note", "raise 128"].join(ending)
+  with_old_arbiter(() => {
+    expect run_command("--answers", input: input) == CommandResult {
+      exit_code: 2,
+      stdout: "step 1: none\nstep 2: none\n",
+      stderr: "arbiter-replay: stdin:5: the vector number is past 127\n",
+    }
+  })
+}
+
 test "a trace that can't be read doesn't pass" with scenarios {
   with_old_arbiter(() => {
     expect run_command("x")
