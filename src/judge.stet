@@ -2,7 +2,7 @@
 import tasks
 import ./arbiter { Arbiter }
 import ./registers { Registers, Vector, vector_count }
-import ./rules
+import ./rules { Rules }
 
 // What the arbiter did when it was asked. The number needn't be a vector.
 pub type Reply = answered(Int?) | crashed
@@ -42,7 +42,7 @@ pub fn right_answer(state: Registers) -> Vector? {
 fn enforce_right_answer(state: Registers) -> Vector? {
   claim never panics
 
-  rules.enforce(state, right_answer(state))
+  with Rules = rules.Echo {} { Rules.enforce(state, right_answer(state)) }
 }
 
 // Returns the arbiter's answer if it's right, and otherwise fails with a WrongAnswer.
@@ -75,7 +75,7 @@ pub fn ask(state: Registers) -> Vector? {
     fail WrongAnswer { state, reply: :crashed }
   }
 
-  tasks.isolated(() => rules.enforce(state, answer)) catch stop {
+  tasks.isolated(() => Rules.enforce(state, answer)) catch stop {
     expect_panic(stop)
     fail WrongAnswer { state, reply: :answered(answer) }
   }

@@ -3,8 +3,10 @@ import ./registers { Registers, Vector, vector_count }
 
 // The guards are on this port, and not on the call into C, because a guard doesn't keep the answer
 // that it refuses.
-port Rules {
-  pick(state: Registers) readonly -> Vector?
+pub port Rules {
+  // Returns the answer if it meets the rules, and otherwise panics.
+  enforce(state: Registers, answer: Int?) readonly -> Vector?
+    guarded claim result == answer
     // The vector is pending, enabled and strictly above the running priority.
     guarded claim if result is some(chosen) { state.is_eligible(chosen) }
     // No eligible vector has a higher priority.
@@ -25,19 +27,14 @@ port Rules {
     }
 }
 
-// Repeats what the arbiter said.
-type Heard { answer: Int? }
+// Hands the answer back, for the guards to judge.
+pub data Echo {}
 
-Heard is Rules {
-  fn pick(self, _state: Registers) -> Vector? {
-    number = try @answer
+pub Echo is Rules {
+  fn enforce(self, _state: Registers, answer: Int?) -> Vector? {
+    number = try answer
     Vector.of(number) else panic("the arbiter's answer isn't a vector")
   }
 }
 
-// Returns the answer if it meets the rules, and otherwise panics.
-pub fn enforce(state: Registers, answer: Int?) -> Vector? {
-  claim result == answer
-
-  with Rules = Heard { answer } { Rules.pick(state) }
-}
+default Rules = Echo {}
