@@ -57,7 +57,7 @@ pub fn Registers.is_eligible(self, vector: Vector) -> Bool {
       and has_bit(@enabled, vector)
       and @running_priority < @priorities[vector])
 
-  @is_pending(vector) and @is_enabled(vector) and @priorities[vector] > @running_priority
+  has_bit(@pending.bit_and(@enabled), vector) and @priorities[vector] > @running_priority
 }
 
 pub fn Registers.apply(edit self, event: Event) {
