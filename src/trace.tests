@@ -5,6 +5,7 @@ test "each event is read" {
   expect parse_line("disable 010") == :disable(10)
   expect parse_line("priority 5 300") == :priority(5, 300)
   expect parse_line("running -1") == :running(-1)
+  expect parse_line("running +01") == :running(1)
 }
 
 test "blanks and comments are skipped" {
