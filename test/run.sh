@@ -37,6 +37,16 @@ echo 'raise 128' | expect_exit 2 "$PROGRAM"
 echo 'arbiter-replay: stdin:1: the vector number is past 127' | diff - err
 test ! -s out
 
+# Runs the program with at most $1 open files.
+with_file_limit() { sh -c 'ulimit -n "$0" && exec "$@"' "$@"; }
+
+# With one open file too few, the arbiter can't be called. That isn't its mistake.
+limit=64
+while with_file_limit $limit "$PROGRAM" nested.trace > out 2> err; do limit=$((limit - 1)); done
+expect_exit 2 with_file_limit $limit "$PROGRAM" nested.trace
+test ! -s out
+grep -q "^arbiter-replay: nested.trace:2: step 1 couldn't be checked" err
+
 # A long trace of random events, over all 128 vectors.
 awk 'BEGIN {
   srand(1)
