@@ -1,5 +1,6 @@
 // These tests run the real main on a simulated machine.
 import sim
+import tasks
 import u128 { U128 }
 import server/scenarios { CommandResult, run_command }
 import ./arbiter { Arbiter }
@@ -77,6 +78,39 @@ test "an answer that's wrong only once is the one in the report" with scenarios 
   sim.allow_panics(1)
   scenarios.run(main_with_glitch, autostart: false, files: files, () => {
     expect run_command("tie") == CommandResult { exit_code: 1, stdout: tie_report }
+  })
+}
+
+// A sound arbiter, whose call runs out of memory when the running priority is 99.
+type Starved {}
+
+Starved is Arbiter {
+  fn pick(self, state: Registers) -> Int? {
+    if state.running_priority == 99 { return "a ".repeat(1 << 24).words().count() }
+    model_pick(state)
+  }
+}
+
+fn main_short_of_memory() -> u8 {
+  tasks.isolated(limits: tasks.Limits { memory: 16 << 20 }, () => {
+    with Arbiter = Starved {} { main() }
+  }) catch _ {
+    panic("the whole replay was stopped")
+  }
+}
+
+test "a call that's stopped from outside leaves its trace unchecked, at any step" with scenarios {
+  sim.allow_panics(1)
+  step = each(1..=4)
+  trace_text = "raise 1\n".repeat(step - 1) + "running 99\nraise 2\n"
+  scenarios.run(main_short_of_memory, autostart: false, files: files, () => {
+    scenarios.write_file("cut", trace_text)
+    expect run_command("cut half") == CommandResult {
+      exit_code: 2,
+      stdout: "half: 3 steps, no wrong answers\n",
+      stderr: "arbiter-replay: cut:{step}: step {step} couldn't be checked. "
+        + "The machine may be short of memory or open files\n",
+    }
   })
 }
 

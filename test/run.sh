@@ -47,6 +47,16 @@ expect_exit 2 with_file_limit $limit "$PROGRAM" nested.trace
 test ! -s out
 grep -q "^arbiter-replay: nested.trace:2: step 1 couldn't be checked" err
 
+# Wherever the shortage strikes, a sound arbiter passes or gets no verdict at all.
+for limit in $(seq 8 32); do
+  if with_file_limit "$limit" "$PROGRAM" nested.trace nested.trace > out 2> err; then
+    printf 'nested.trace: 13 steps, no wrong answers\n%.0s' 1 2 | diff - out
+  else
+    expect_exit 2 with_file_limit "$limit" "$PROGRAM" nested.trace nested.trace
+    test ! -s out
+  fi
+done
+
 # A long trace of random events, over all 128 vectors.
 awk 'BEGIN {
   srand(1)
