@@ -25,6 +25,9 @@
 ## Other rules
 - A crash of the arbiter counts as a wrong answer at that step, and so does a number that isn't a
   vector. A call has no time limit, so an arbiter that hangs would hang the replay.
+- If the machine can't call the arbiter or check its answer, as when it's short of open files or
+  memory, the trace ends with no verdict. A call that dies is held against the arbiter only if its
+  process can then be called again. So one that's killed from outside does look like a crash.
 - The arbiter gets a copy of the registers. What it writes there isn't a fault by itself, and changes
   neither how its answer is judged nor the next step.
 - A line ends with LF or CR LF, and a byte-order mark at the start of a trace is ignored. A number may

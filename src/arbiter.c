@@ -26,3 +26,6 @@ static IntOrNone arbiter_pick(Registers state) {
 
   return winner;
 }
+
+// This is no part of the arbiter. It lets the replay see that this process can be called.
+static void arbiter_ping(void) {}

@@ -7,3 +7,8 @@ pub port Arbiter {
   // answer away before it could be reported.
   pick(state: Registers) readonly -> Int?
 }
+
+pub port Sandbox {
+  // Does nothing, in the process where the arbiter runs. It returns if calls can get there.
+  ping() readonly
+}

@@ -1,6 +1,6 @@
 // Asks the arbiter, and turns an answer that breaks its rules into a failure that can be reported.
 import tasks
-import ./arbiter { Arbiter }
+import ./arbiter { Arbiter, Sandbox }
 import ./registers { Registers, Vector, vector_count }
 import ./rules { Rules }
 
@@ -8,6 +8,9 @@ import ./rules { Rules }
 pub type Reply = answered(Int?) | crashed
 
 pub data WrongAnswer { state: Registers, reply: Reply }
+
+// The machine couldn't make the call or the check, which says nothing about the arbiter.
+pub data NotChecked {}
 
 // Whether `vector` has a higher priority than `other`, or the same one and no higher a number.
 spec fn prevails(state: Registers, vector: Vector, other: Vector) -> Bool {
@@ -45,7 +48,7 @@ fn enforce_right_answer(state: Registers) -> Vector? {
   with Rules = rules.Echo {} { Rules.enforce(state, right_answer(state)) }
 }
 
-// Returns the arbiter's answer if it's right, and otherwise fails with a WrongAnswer.
+// Returns the arbiter's answer if it's right, and otherwise fails with a WrongAnswer or NotChecked.
 pub fn ask(state: Registers) -> Vector? {
   claim if succeeds { result == right_answer(state) }
 
@@ -70,19 +73,25 @@ pub fn ask(state: Registers) -> Vector? {
     any Arbiter.pick(_) returned said { said == reported }
   }
 
+  // The arbiter is only blamed for a crash if its process can be called.
+  claim if fails WrongAnswer { reply: :crashed, .. } { Sandbox.ping returned _ }
+
+  // A broken guard and a crash in C are both panics. Any other stop, such as running out of memory,
+  // came from outside.
   answer = tasks.isolated(() => Arbiter.pick(state)) catch stop {
-    expect_panic(stop)
+    if stop.reason != :panic or not can_reach_sandbox() { fail NotChecked {} }
     fail WrongAnswer { state, reply: :crashed }
   }
 
   tasks.isolated(() => Rules.enforce(state, answer)) catch stop {
-    expect_panic(stop)
+    if stop.reason != :panic { fail NotChecked {} }
     fail WrongAnswer { state, reply: :answered(answer) }
   }
 }
 
-// A broken guard and a crash in C are both panics. Any other stop, such as running out of memory,
-// says nothing about the arbiter, and mustn't be reported as its mistake.
-fn expect_panic(stop: tasks.StopReport) {
-  if stop.reason != :panic { panic("a call of the arbiter was stopped from outside") }
+// A call that can't be made, as when there are too many open files, panics just as a crash does.
+// But after a crash, the next call starts a new process and gets through.
+fn can_reach_sandbox() -> Bool {
+  tasks.isolated(() => Sandbox.ping()) catch _ { return false }
+  true
 }

@@ -33,7 +33,7 @@ fn complain(message: Str) -> Outcome {
   :not_checked
 }
 
-// Stops at the trace's first wrong answer or bad line.
+// Stops at the trace's first wrong answer, bad line or step that can't be checked.
 fn check_trace(file: cli.File?, shows_answers: Bool) -> Outcome {
   // No line is replayed after one that fails, and the verdict says how it failed.
   claim before Replay.feed(_, _) { Replay.feed never failed }
@@ -54,6 +54,10 @@ fn check_trace(file: cli.File?, shows_answers: Bool) -> Outcome {
         Console.print(report.evidence(wrong))
         :wrong
       }
+      judge.NotChecked(_) => complain(
+        "{name}:{replay.lines}: step {replay.steps} couldn't be checked. "
+          + "The machine may be short of memory or open files"
+      )
       trace.BadLine(bad) => complain("{name}:{replay.lines}: {bad.message}")
       io.Error(reason) => complain("{reason}")
     }
@@ -67,7 +71,8 @@ fn main() -> u8 {
   // A wrong answer or a rejected line, in any trace, is never hidden from the exit code.
   claim if result == 0 { judge.ask never failed and trace.parse_line never failed }
   claim if trace.parse_line failed { result == 2 }
-  claim if result == 1 { judge.ask failed }
+  claim if result == 1 { judge.ask failed judge.WrongAnswer }
+  claim if (judge.ask failed judge.NotChecked) { result == 2 }
 
   options = cli.read<Options>("arbiter-replay") catch e { return cli.report(e) }
   if options.traces.is_empty() { return check_trace(none, options.answers).exit_code }

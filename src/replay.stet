@@ -24,7 +24,7 @@ fn applied(take state: Registers, event: Event) -> Registers {
   state
 }
 
-// Returns none if the line has no event. Fails with a trace.BadLine or a judge.WrongAnswer.
+// Returns none if the line has no event. Fails with a trace.BadLine, or as judge.ask does.
 pub fn Replay.feed(edit self, line: [u8]) -> Step? {
   // A step that passes had the right answer, for the registers as its line left them.
   claim if succeeds and result is some(step) {
@@ -34,12 +34,13 @@ pub fn Replay.feed(edit self, line: [u8]) -> Step? {
   // The registers never change without a step.
   claim if succeeds and result is none { @state == old @state and @steps == old @steps }
 
-  // A line that spells an event is a step, which applies that event and no other, and is judged.
+  // A line that spells an event is a step, which applies that event and no other, and passes only
+  // by being judged.
   claim every event: Event {
     if spells(line, event) {
       @state == applied(old @state, event)
         and @steps == old @steps + 1
-        and (fails judge.WrongAnswer or (succeeds and result is not none))
+        and (fails judge.WrongAnswer or fails judge.NotChecked or (succeeds and result is not none))
     }
   }
 

@@ -37,25 +37,21 @@ echo 'raise 128' | expect_exit 2 "$PROGRAM"
 echo 'arbiter-replay: stdin:1: the vector number is past 127' | diff - err
 test ! -s out
 
-# Runs the program with at most $1 open files.
-with_file_limit() { sh -c 'ulimit -n "$0" && exec "$@"' "$@"; }
-
-# With one open file too few, the arbiter can't be called. That isn't its mistake.
-limit=64
-while with_file_limit $limit "$PROGRAM" nested.trace > out 2> err; do limit=$((limit - 1)); done
-expect_exit 2 with_file_limit $limit "$PROGRAM" nested.trace
-test ! -s out
-grep -q "^arbiter-replay: nested.trace:2: step 1 couldn't be checked" err
-
-# Wherever the shortage strikes, a sound arbiter passes or gets no verdict at all.
+# However few files may be open, a sound arbiter passes or gets no verdict at all. The number that's
+# needed varies a little from run to run.
 for limit in $(seq 8 32); do
-  if with_file_limit "$limit" "$PROGRAM" nested.trace nested.trace > out 2> err; then
-    printf 'nested.trace: 13 steps, no wrong answers\n%.0s' 1 2 | diff - out
-  else
-    expect_exit 2 with_file_limit "$limit" "$PROGRAM" nested.trace nested.trace
-    test ! -s out
-  fi
+  code=0
+  sh -c 'ulimit -n "$0" && exec "$@"' "$limit" "$PROGRAM" nested.trace nested.trace \
+    > out 2> "err.$limit" || code=$?
+  case "$code $(cat out)" in
+    "0 $(printf 'nested.trace: 13 steps, no wrong answers\n%.0s' 1 2)" | "2 ") ;;
+    *) echo "exit code $code with $limit open files:"; cat out "err.$limit"; exit 1 ;;
+  esac
 done
+
+# Some limit lets the program start but not call the arbiter, and the highest is enough.
+grep -q "^arbiter-replay: nested.trace:2: step 1 couldn't be checked" err.*
+test "$code" = 0
 
 # A long trace of random events, over all 128 vectors.
 awk 'BEGIN {
