@@ -156,6 +156,15 @@ test "lines are counted however they end, and however long they are" with scenar
   })
 }
 
+test "a trace whose lines end in CR alone doesn't pass as one long comment" with scenarios {
+  with_old_arbiter(() => {
+    expect run_command("", input: "# boot\rraise 1\rraise 128\r") == CommandResult {
+      exit_code: 2,
+      stderr: "arbiter-replay: stdin:1: a line has to end with LF or CR LF, and not CR alone\n",
+    }
+  })
+}
+
 test "a trace that can't be read doesn't pass" with scenarios {
   with_old_arbiter(() => {
     expect run_command("x")
