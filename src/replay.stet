@@ -4,7 +4,7 @@ import ./arbiter { Arbiter }
 import ./judge
 import ./registers { Event, Registers, Vector }
 import ./trace
-import ./trace_format { has_vector_past_127, is_blank, spells }
+import ./trace_format { has_vector_past_127, hides_a_line, is_blank, spells }
 
 // A step is a line that has an event. Steps and lines both count from 1.
 pub data Step { number: Size, answer: Vector? }
@@ -53,6 +53,9 @@ pub fn Replay.feed(edit self, line: [u8]) -> Step? {
 
   // A number past 127 never reaches another vector's bits or priority.
   claim if has_vector_past_127(line) { fails trace.BadLine and @state == old @state }
+
+  // No event is lost in a comment because its line ended with CR alone.
+  claim if hides_a_line(line) { fails trace.BadLine }
 
   // What passes or is reported is the arbiter's only answer, to the registers after this line.
   claim Arbiter.pick.calls.size <= 1

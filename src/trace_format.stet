@@ -14,13 +14,20 @@ spec fn spells_vector(word: [u8], vector: Int) -> Bool {
   is_decimal(word) and value_of_digits(word, 10) == vector
 }
 
+// Whether there's text after a CR, which many editors would show as a line of its own.
+pub spec fn hides_a_line(line: [u8]) -> Bool {
+  any cr in 0..line.size {
+    line[cr] == '\r' and any later in cr + 1..line.size { not line[later].is_space() }
+  }
+}
+
 // Whether the line is blank or only a comment.
-pub spec fn is_blank(line: [u8]) -> Bool { words_of(line).size == 0 }
+pub spec fn is_blank(line: [u8]) -> Bool { words_of(line).size == 0 and not hides_a_line(line) }
 
 // Whether the line is a way to write this event.
 pub spec fn spells(line: [u8], event: Event) -> Bool {
   words = words_of(line)
-  match event {
+  not hides_a_line(line) and match event {
     :raise(vector) => words.size == 2 and words[0] == "raise" and spells_vector(words[1], vector)
     :clear(vector) => words.size == 2 and words[0] == "clear" and spells_vector(words[1], vector)
     :enable(vector) => words.size == 2 and words[0] == "enable" and spells_vector(words[1], vector)
