@@ -30,8 +30,9 @@
   process can then be called again. So one that's killed from outside does look like a crash.
 - The arbiter gets a copy of the registers. What it writes there isn't a fault by itself, and changes
   neither how its answer is judged nor the next step.
-- A line ends with LF or CR LF, and a byte-order mark at the start of a trace is ignored. A number may
-  have leading zeros. A priority may have a sign, and a vector may not.
+- A line ends with LF or CR LF. One that has text after a CR is rejected, even in a comment.
+- A byte-order mark at the start of a trace is ignored. A number may have leading zeros. A priority
+  may have a sign, and a vector may not.
 - A trace ends at its first wrong answer or bad line, and the rest of it isn't read. Later traces are
   still replayed.
 - If one trace has a wrong answer and another is rejected, the exit code is 2.

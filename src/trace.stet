@@ -9,6 +9,7 @@ pub table BadLine  | message: Text {
   not_a_vector     | "a vector is a decimal number from 0 to 127"
   vector_too_large | "the vector number is past 127"
   not_a_priority   | "a priority is a decimal number that fits in a signed 64-bit integer"
+  lone_cr          | "a line has to end with LF or CR LF, and not CR alone"
 }
 
 // Returns none for a line that's blank or only a comment.
@@ -22,6 +23,11 @@ pub fn parse_line(line: [u8]) -> Event? {
   }
 
   claim if has_vector_past_127(line) { fails }
+
+  // In a trace whose lines end with CR alone, a comment would swallow all the rest.
+  if line.find('\r') is some(cr) and line[cr + 1..].any(byte => not byte.is_space()) {
+    fail BadLine.lone_cr
+  }
 
   (content, _) = line.cut('#')
   words = content.words().list()

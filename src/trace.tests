@@ -14,6 +14,12 @@ test "blanks and comments are skipped" {
   expect parse_line(concat(["raise 5# ", [0xff]])) == :raise(5)
 }
 
+test "text after a CR is rejected, but a CR at the end isn't" {
+  first = each("", "raise", "raise 1", "raise 1 # note", "# note", "# note\r")
+  expect parse_line("{first}\r{each("1", "raise 2", " raise 128", "# note")}") fails BadLine.lone_cr
+  expect parse_line("raise 1{each("\r", "\r\r", " # note\r ")}") == :raise(1)
+}
+
 // Tries each event that names a vector.
 fn line_naming(vector: Str) -> Text {
   each("raise V", "clear V", "enable V", "disable V", "priority V 1").replace("V", vector)
