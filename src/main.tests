@@ -165,6 +165,18 @@ test "a trace whose lines end in CR alone doesn't pass as one long comment" with
   })
 }
 
+test "a trace's name can't add a line to its verdict, or write over it" with scenarios {
+  (control, escaped) = each(("\n", `\x0a`), ("\r", `\x0d`), ("\u{1b}", `\x1b`))
+  with_buggy_arbiter(() => {
+    scenarios.write_file("good{control}", "")
+    scenarios.write_file("{control}tie", tie)
+    expect run_command("'good{control}' '{control}tie'") == CommandResult {
+      exit_code: 1,
+      stdout: "good{escaped}: 0 steps, no wrong answers\n{escaped}{tie_report}",
+    }
+  })
+}
+
 test "a trace that can't be read doesn't pass" with scenarios {
   with_old_arbiter(() => {
     expect run_command("x")
