@@ -36,4 +36,5 @@
 - A trace ends at its first wrong answer or bad line, and the rest of it isn't read. Later traces are
   still replayed.
 - If one trace has a wrong answer and another is rejected, the exit code is 2.
+- A control character in a trace's name is printed as an escape, such as `\x0a`.
 - An empty trace passes, with 0 steps.

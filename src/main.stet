@@ -40,7 +40,7 @@ fn check_trace(file: cli.File?, shows_answers: Bool) -> Outcome {
   claim if result is :all_right { Replay.feed never failed }
   claim (result is :wrong) == (Replay.feed failed judge.WrongAnswer)
 
-  name: Str = if file is some(named) { named.text() } else { "stdin" }
+  name = system.unquoted_line(if file is some(named) { named.text() } else { "stdin" })
   var replay = Replay.new()
   io.reader_or_stdin(file?.path()).each_line(line => {
     step = replay.feed(line) else return
