@@ -13,6 +13,7 @@ enum Fault {
   FORGE_PENDING = 6,
   FORGE_RUNNING_PRIORITY = 7,
   SCRIBBLE_AFTER_PICKING = 8,
+  SPIN = 9,
 };
 
 static IntOrNone arbiter_pick(Registers state) {
@@ -27,6 +28,8 @@ static IntOrNone arbiter_pick(Registers state) {
       abort();
     case EXIT_WITH_ZERO:
       exit(0);
+    case SPIN:
+      for (;;) {}
     case ANSWER_AS_TOLD:
       return (IntOrNone){.is_some = true, .value = state.priorities.data[125]};
 

@@ -30,7 +30,7 @@ write_trace() {
 # The second trace shows that the arbiter can still be asked, even after its process has died.
 expect_replay() {
   code=0
-  tmp/main faulty sound < /dev/null > out 2> err || code=$?
+  timeout 30 tmp/main faulty sound < /dev/null > out 2> err || code=$?
   if ! diff - out || [ "$code" != "$1" ]; then
     echo "expected exit code $1, and got $code, for this trace:"
     cat faulty err
@@ -65,6 +65,7 @@ END
 expect_caught 1 'it crashed'  # CRASH
 expect_caught 2 'it crashed'  # ABORT
 expect_caught 3 'it crashed'  # EXIT_WITH_ZERO
+expect_caught 9 'it hung'     # SPIN
 
 # ANSWER_AS_TOLD. From 131 on, each number would wrap to the right answer in 7, 8, 32 or 63 bits.
 expect_passes 4 3
