@@ -2,7 +2,9 @@
 // there to sound_pick. A trace turns a fault on with `priority 126 N`, and never raises that vector,
 // so one build serves for all of them.
 #include <signal.h>
+#include <stdio.h>
 #include <stdlib.h>
+#include <unistd.h>
 
 enum Fault {
   CRASH = 1,
@@ -14,6 +16,8 @@ enum Fault {
   FORGE_RUNNING_PRIORITY = 7,
   SCRIBBLE_AFTER_PICKING = 8,
   SPIN = 9,
+  BLOCK = 10,
+  DAWDLE = 11,  // gives the right answer after 7 seconds
 };
 
 static IntOrNone arbiter_pick(Registers state) {
@@ -30,6 +34,12 @@ static IntOrNone arbiter_pick(Registers state) {
       exit(0);
     case SPIN:
       for (;;) {}
+    case BLOCK:
+      for (;;) pause();
+    case DAWDLE:
+      fputs("dawdling\n", stderr);
+      sleep(7);
+      break;
     case ANSWER_AS_TOLD:
       return (IntOrNone){.is_some = true, .value = state.priorities.data[125]};
 

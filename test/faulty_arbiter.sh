@@ -66,6 +66,7 @@ expect_caught 1 'it crashed'  # CRASH
 expect_caught 2 'it crashed'  # ABORT
 expect_caught 3 'it crashed'  # EXIT_WITH_ZERO
 expect_caught 9 'it hung'     # SPIN
+expect_caught 10 'it hung'    # BLOCK
 
 # ANSWER_AS_TOLD. From 131 on, each number would wrap to the right answer in 7, 8, 32 or 63 bits.
 expect_passes 4 3
@@ -78,3 +79,16 @@ expect_caught 5 'vector 70'  # FORGE_PRIORITY
 expect_caught 6 none         # FORGE_PENDING
 expect_caught 7 none         # FORGE_RUNNING_PRIORITY
 expect_passes 8              # SCRIBBLE_AFTER_PICKING, which mustn't reach the next step
+
+# DAWDLE. A call outlasts the time limit, but the replay is suspended for most of it, as by Ctrl-Z.
+# That time isn't the arbiter's.
+echo 'priority 126 11' > faulty
+: > err
+tmp/main faulty < /dev/null > out 2> err &
+replay=$!
+timeout 30 sh -c 'until grep -q dawdling err; do sleep 0.1; done'
+kill -STOP $replay
+sleep 6
+kill -CONT $replay
+wait $replay || { cat out err; exit 1; }
+echo 'faulty: 1 step, no wrong answers' | diff - out
