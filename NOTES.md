@@ -10,6 +10,8 @@
   with every priority at 0, including the running one.
 - **Does taking a vector change anything?** Here it doesn't. The vector stays pending, and the
   running priority stays as it is, until the trace says otherwise.
+- **How long may the arbiter take?** Here a call has hung after about 5 seconds, not counting time
+  that the replay is suspended. A normal one takes microseconds.
 
 ## Rules that must always hold
 1. A vector that the arbiter returns is pending, enabled and strictly above the running priority.
@@ -23,10 +25,10 @@
 6. A trace line changes what it names, and nothing else.
 
 ## Other rules
-- A crash of the arbiter counts as a wrong answer at that step, and so does a number that isn't a
-  vector. A call has no time limit, so an arbiter that hangs would hang the replay.
+- A crash or a hang of the arbiter counts as a wrong answer at that step, and so does a result that
+  isn't a vector or none. After a crash or a hang, the next trace gets a new process.
 - If the machine can't call the arbiter or check its answer, as when it's short of open files or
-  memory, the trace ends with no verdict. A call that dies is held against the arbiter only if its
+  memory, the trace ends with no verdict. A crash or a hang is held against the arbiter only if its
   process can then be called again. So one that's killed from outside does look like a crash.
 - The arbiter gets a copy of the registers. What it writes there isn't a fault by itself, and changes
   neither how its answer is judged nor the next step.

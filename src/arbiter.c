@@ -1,4 +1,5 @@
 // The old interrupt arbiter. arbiter.stet declares its function, and rules.stet checks its answers.
+#include <stdlib.h>
 #include "stet.h"
 
 // Returns the eligible vector with the highest priority, and the lowest-numbered among equals.
@@ -27,5 +28,7 @@ static IntOrNone arbiter_pick(Registers state) {
   return winner;
 }
 
-// This is no part of the arbiter. It lets the replay see that this process can be called.
+// These are no part of the arbiter. They let the replay check on this process, and end it.
 static void arbiter_ping(void) {}
+
+static void arbiter_quit(void) { _Exit(0); }

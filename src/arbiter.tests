@@ -2,24 +2,29 @@
 import u128 { U128 }
 import ./helpers { after, crowded, model_pick, request }
 
-test "nothing is picked at reset" { expect Arbiter.pick(Registers {}) is none }
+fn pick(state: Registers) -> Int? {
+  :ok(answer) = Arbiter.pick(state) else panic("the arbiter gave no answer")
+  answer
+}
+
+test "nothing is picked at reset" { expect pick(Registers {}) is none }
 
 test "each vector is picked only while it's pending, enabled and above the running priority" {
   for vector in 0..128 {
     ready = request(vector, 2) + [:running(1)]
-    expect Arbiter.pick(after(ready)) == vector
-    expect Arbiter.pick(after(ready + [:clear(vector)])) is none
-    expect Arbiter.pick(after(ready + [:disable(vector)])) is none
-    expect Arbiter.pick(after(ready + [:running(2)])) is none
+    expect pick(after(ready)) == vector
+    expect pick(after(ready + [:clear(vector)])) is none
+    expect pick(after(ready + [:disable(vector)])) is none
+    expect pick(after(ready + [:running(2)])) is none
   }
 }
 
 test "of any two vectors the higher priority wins, and a tie goes to the lower vector" {
   for high in 0..128 {
     for low in 0..high {
-      expect Arbiter.pick(after(request(low, 5) + request(high, 6))) == high
-      expect Arbiter.pick(after(request(low, 6) + request(high, 5))) == low
-      expect Arbiter.pick(after(request(low, 5) + request(high, 5))) == low
+      expect pick(after(request(low, 5) + request(high, 6))) == high
+      expect pick(after(request(low, 6) + request(high, 5))) == low
+      expect pick(after(request(low, 5) + request(high, 5))) == low
     }
   }
 }
@@ -27,20 +32,20 @@ test "of any two vectors the higher priority wins, and a tie goes to the lower v
 test "priorities keep their sign and all 64 bits" {
   lowest = Int.min_value()
   highest = Int.max_value()
-  expect Arbiter.pick(after(request(3, 0) + [:running(-1)])) == 3
-  expect Arbiter.pick(after(request(3, -1))) is none
-  expect Arbiter.pick(after(request(3, 255) + request(4, 1 << 32))) == 4
-  expect Arbiter.pick(after(request(3, lowest) + [:running(lowest)])) is none
-  expect Arbiter.pick(after(request(3, lowest + 1) + [:running(lowest)])) == 3
-  expect Arbiter.pick(after(request(3, highest) + [:running(highest - 1)])) == 3
-  expect Arbiter.pick(after(request(3, highest) + [:running(highest)])) is none
+  expect pick(after(request(3, 0) + [:running(-1)])) == 3
+  expect pick(after(request(3, -1))) is none
+  expect pick(after(request(3, 255) + request(4, 1 << 32))) == 4
+  expect pick(after(request(3, lowest) + [:running(lowest)])) is none
+  expect pick(after(request(3, lowest + 1) + [:running(lowest)])) == 3
+  expect pick(after(request(3, highest) + [:running(highest - 1)])) == 3
+  expect pick(after(request(3, highest) + [:running(highest)])) is none
 }
 
 test "any registers give the model's answer" (state: Registers) {
-  expect Arbiter.pick(state) == model_pick(state)
+  expect pick(state) == model_pick(state)
 }
 
 test "crowded registers give the model's answer" (pending: U128, enabled: U128, seed: Int) {
   state = crowded(pending, enabled, seed)
-  expect Arbiter.pick(state) == model_pick(state)
+  expect pick(state) == model_pick(state)
 }

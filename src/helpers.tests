@@ -56,7 +56,7 @@ fn pick_highest(state: Registers) -> Vector? {
 }
 
 pub TiesGoHigh is Arbiter {
-  fn pick(self, state: Registers) -> Int? { pick_highest(state) }
+  fn pick(self, state: Registers) -> Arbiter.pick { :ok(pick_highest(state)) }
 }
 
 // An arbiter that gives `answer` at one call, counting from 1, and is right at every other.
@@ -65,8 +65,8 @@ pub shared type Glitch { call: Int, answer: Int?, calls: Int = 0 }
 pub fn Glitch.new(call: Int, answer: Int?) -> Glitch { Glitch { call, answer } }
 
 pub Glitch is Arbiter {
-  fn pick(edit self, state: Registers) -> Int? {
+  fn pick(edit self, state: Registers) -> Arbiter.pick {
     @calls += 1
-    if @calls == @call { @answer } else { model_pick(state) }
+    :ok(if @calls == @call { @answer } else { model_pick(state) })
   }
 }

@@ -4,8 +4,9 @@ import ./arbiter { Arbiter, Sandbox }
 import ./registers { Registers, Vector, vector_count }
 import ./rules { Rules }
 
-// What the arbiter did when it was asked. The number needn't be a vector.
-pub type Reply = answered(Int?) | crashed
+// What the arbiter did when it was asked. The number needn't be a vector, and a garbled result is
+// neither a number nor none.
+pub type Reply = answered(Int?) | garbled | crashed | hung
 
 pub data WrongAnswer { state: Registers, reply: Reply }
 
@@ -65,33 +66,66 @@ pub fn ask(state: Registers) -> Vector? {
   claim Arbiter.pick.calls.size <= 1
   claim before Arbiter.pick(asked) { asked == state }
   claim if succeeds {
-    any Arbiter.pick(_) returned said { said == result }
+    any Arbiter.pick(_) returned said { said == :ok(result) }
   }
 
   claim if fails WrongAnswer(wrong) { wrong.state == state }
   claim if fails WrongAnswer { reply: :answered(reported), .. } {
-    any Arbiter.pick(_) returned said { said == reported }
+    any Arbiter.pick(_) returned said { said == :ok(reported) }
   }
 
-  // The arbiter is only blamed for a crash if its process can be called.
-  claim if fails WrongAnswer { reply: :crashed, .. } { Sandbox.ping returned _ }
+  // The arbiter is only blamed for giving no answer if its process can be called.
+  claim if fails WrongAnswer(wrong) and wrong.reply is not :answered(_) {
+    Sandbox.ping returned :ok
+  }
 
-  // A broken guard and a crash in C are both panics. Any other stop, such as running out of memory,
-  // came from outside.
-  answer = tasks.isolated(() => Arbiter.pick(state)) catch stop {
-    if stop.reason != :panic or not can_reach_sandbox() { fail NotChecked {} }
-    fail WrongAnswer { state, reply: :crashed }
+  reply = get_reply(state)
+  :answered(answer) = reply else {
+    if not can_reach_sandbox() { fail NotChecked {} }
+    fail WrongAnswer { state, reply }
   }
 
   tasks.isolated(() => Rules.enforce(state, answer)) catch stop {
     if stop.reason != :panic { fail NotChecked {} }
-    fail WrongAnswer { state, reply: :answered(answer) }
+    fail WrongAnswer { state, reply }
   }
 }
 
-// A call that can't be made, as when there are too many open files, panics just as a crash does.
-// But after a crash, the next call starts a new process and gets through.
+// A crash in C is a panic, as a broken guard is. Any other stop, such as running out of memory,
+// came from outside.
+fn get_reply(state: Registers) -> Reply {
+  outcome = call_with_limit(() => Arbiter.pick(state)) catch stop {
+    if stop.reason != :panic { fail NotChecked {} }
+    return :crashed
+  }
+
+  match outcome {
+    :ok(answer) => :answered(answer)
+    :malformed => :garbled
+    :canceled | :timed_out => {
+      // Otherwise the call would keep its thread, and enough of those would stall later traces.
+      call_with_limit(() => { _ = Sandbox.quit() }) catch _ {}
+      :hung
+    }
+  }
+}
+
+// A call that can't be made, as when there are too many open files, looks just like a crash or a
+// hang. But after one of those, the next call gets through.
 fn can_reach_sandbox() -> Bool {
-  tasks.isolated(() => Sandbox.ping()) catch _ { return false }
-  true
+  outcome = call_with_limit(() => Sandbox.ping()) catch _ { return false }
+  outcome is :ok
+}
+
+// Cancels the call if it takes too long, and turns its panic into a tasks.StopReport.
+fn call_with_limit<R: Copy + Owned>(call: concurrent fn() -> R) -> R {
+  tasks.isolated(() => tasks.cancel_when(call, wait_out_time_limit))
+}
+
+// The limit is 5 seconds. It's counted in short sleeps, so that a replay that's suspended, as by
+// Ctrl-Z, uses up only one of them. A deadline would pass, and get a sound arbiter blamed.
+fn wait_out_time_limit() {
+  for _ in 0..50 {
+    if tasks.sleep(100ms) is not :woke { return }
+  }
 }

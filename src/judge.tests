@@ -1,4 +1,5 @@
 import sim
+import tasks
 import u128 { U128 }
 import ./helpers { after, crowded, model_pick, request }
 
@@ -6,13 +7,35 @@ import ./helpers { after, crowded, model_pick, request }
 type Stuck { answer: Int? }
 
 Stuck is Arbiter {
-  fn pick(self, _state: Registers) -> Int? { @answer }
+  fn pick(self, _state: Registers) -> Arbiter.pick { :ok(@answer) }
 }
 
 type Crashing {}
 
 Crashing is Arbiter {
-  fn pick(self, _state: Registers) -> Int? { panic("crashed") }
+  fn pick(self, _state: Registers) -> Arbiter.pick { panic("crashed") }
+}
+
+// Gives the right answer, after a delay.
+type Slow { delay: Duration }
+
+Slow is Arbiter {
+  fn pick(self, state: Registers) -> Arbiter.pick {
+    if tasks.sleep(@delay) is :woke { :ok(model_pick(state)) } else { :canceled }
+  }
+}
+
+// Answers each call after a delay, and leaves the real process alone.
+type FakeSandbox { delay: Duration = 0s }
+
+FakeSandbox is Sandbox {
+  fn ping(self) -> Sandbox.ping {
+    if tasks.sleep(@delay) is :woke { :ok } else { :canceled }
+  }
+
+  fn quit(self) -> Sandbox.quit {
+    if tasks.sleep(@delay) is :woke { :ok } else { :canceled }
+  }
 }
 
 // Tries all 129 answers, and expects just one of them to be accepted.
@@ -77,6 +100,26 @@ test "a number that isn't a vector is a wrong answer, and is kept as it was give
 test "a crash is a wrong answer" with Arbiter = Crashing {} {
   sim.allow_panics(1)
   expect ask(Registers {}) fails WrongAnswer { reply: :crashed, .. }
+}
+
+test "the arbiter has five seconds to answer, and then its process is ended"
+    with Sandbox = FakeSandbox {} {
+  state = after(request(3, 1))
+  with Arbiter = Slow { delay: each(0s, 4.9s) } { expect ask(state) == 3 }
+  expect Sandbox.quit never called
+
+  with Arbiter = Slow { delay: each(5.1s, forever) } {
+    expect ask(state) fails WrongAnswer { state, reply: :hung }
+  }
+
+  expect Sandbox.quit called
+}
+
+test "no answer is held against an arbiter whose process doesn't respond"
+    with Sandbox = FakeSandbox { delay: forever } {
+  sim.allow_panics(1)
+  with Arbiter = Crashing {} { expect ask(Registers {}) fails NotChecked {} }
+  with Arbiter = Slow { delay: forever } { expect ask(Registers {}) fails NotChecked {} }
 }
 
 test "the C arbiter is accepted" (state: Registers) { expect ask(state) == model_pick(state) }

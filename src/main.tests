@@ -85,9 +85,9 @@ test "an answer that's wrong only once is the one in the report" with scenarios 
 type Starved {}
 
 Starved is Arbiter {
-  fn pick(self, state: Registers) -> Int? {
-    if state.running_priority == 99 { return "a ".repeat(1 << 24).words().count() }
-    model_pick(state)
+  fn pick(self, state: Registers) -> Arbiter.pick {
+    if state.running_priority == 99 { return :ok("a ".repeat(1 << 24).words().count()) }
+    :ok(model_pick(state))
   }
 }
 

@@ -60,13 +60,13 @@ pub fn Replay.feed(edit self, line: [u8]) -> Step? {
   // What passes or is reported is the arbiter's only answer, to the registers after this line.
   claim Arbiter.pick.calls.size <= 1
   claim if succeeds and result is some(step) {
-    any Arbiter.pick(asked) returned said { asked == @state and said == step.answer }
+    any Arbiter.pick(asked) returned said { asked == @state and said == :ok(step.answer) }
   }
 
   claim if fails judge.WrongAnswer(wrong) {
     wrong.state == @state
       and if wrong.reply is :answered(reported) {
-        any Arbiter.pick(asked) returned said { asked == @state and said == reported }
+        any Arbiter.pick(asked) returned said { asked == @state and said == :ok(reported) }
       }
   }
 

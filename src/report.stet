@@ -9,7 +9,9 @@ pub fn answer_text(answer: Int?) -> Text {
 fn reply_text(reply: Reply) -> Text {
   match reply {
     :answered(answer) => answer_text(answer)
+    :garbled => "neither a number nor none"
     :crashed => "it crashed"
+    :hung => "it hung"
   }
 }
 

@@ -4,6 +4,7 @@
 #include <signal.h>
 #include <stdio.h>
 #include <stdlib.h>
+#include <string.h>
 #include <unistd.h>
 
 enum Fault {
@@ -18,6 +19,7 @@ enum Fault {
   SPIN = 9,
   BLOCK = 10,
   DAWDLE = 11,  // gives the right answer after 7 seconds
+  GARBLE = 12,
 };
 
 static IntOrNone arbiter_pick(Registers state) {
@@ -40,6 +42,11 @@ static IntOrNone arbiter_pick(Registers state) {
       fputs("dawdling\n", stderr);
       sleep(7);
       break;
+    case GARBLE: {
+      IntOrNone answer = sound_pick(state);
+      memset(&answer.is_some, 2, 1);
+      return answer;
+    }
     case ANSWER_AS_TOLD:
       return (IntOrNone){.is_some = true, .value = state.priorities.data[125]};
 

@@ -67,6 +67,9 @@ expect_caught 2 'it crashed'  # ABORT
 expect_caught 3 'it crashed'  # EXIT_WITH_ZERO
 expect_caught 9 'it hung'     # SPIN
 expect_caught 10 'it hung'    # BLOCK
+if grep 'still running' err; then exit 1; fi  # No hung call is left behind.
+
+expect_caught 12 'neither a number nor none'  # GARBLE
 
 # ANSWER_AS_TOLD. From 131 on, each number would wrap to the right answer in 7, 8, 32 or 63 bits.
 expect_passes 4 3
