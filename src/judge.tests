@@ -137,3 +137,18 @@ test "on crowded registers, the model's answer is right and is accepted" (
   expect right_answer(state) == model_pick(state)
   expect ask(state) == model_pick(state)
 }
+
+// Gives the right answer just as its time runs out.
+type LastMoment {}
+
+LastMoment is Arbiter {
+  fn pick(self, state: Registers) -> Arbiter.pick {
+    _ = tasks.sleep(forever)
+    :ok(model_pick(state))
+  }
+}
+
+test "an answer that comes as the time runs out is judged like any other"
+    with Arbiter = LastMoment {} {
+  expect ask(after(request(3, 1))) == 3
+}

@@ -40,9 +40,17 @@ fn check_trace(file: cli.File?, shows_answers: Bool) -> Outcome {
   claim if result is :all_right { Replay.feed never failed }
   claim (result is :wrong) == (Replay.feed failed judge.WrongAnswer)
 
+  // A trace passes just when it was read to its end.
+  claim io.reader_or_stdin called
+  claim (result is :all_right) == (io.Reader.each_line returned _)
+
   name = system.unquoted_line(if file is some(named) { named.text() } else { "stdin" })
   var replay = Replay.new()
   io.reader_or_stdin(file?.path()).each_line(line => {
+    // Each line that's read is replayed once, as it is.
+    claim Replay.feed.calls.size == 1
+    claim before Replay.feed(_, fed) { fed == line }
+
     step = replay.feed(line) else return
     if shows_answers {
       Console.print("step {step.number}: {report.answer_text(step.answer)}")
@@ -74,11 +82,25 @@ fn main() -> u8 {
   claim if result == 1 { judge.ask failed judge.WrongAnswer }
   claim if (judge.ask failed judge.NotChecked) { result == 2 }
 
+  // Nor is a trace that couldn't be read.
+  claim if result == 0 { every check_trace(_, _) returned outcome { outcome is :all_right } }
+
+  // No trace is left out, whatever became of the others.
+  claim cli.read<Options> called
+  claim after cli.read<Options>(_) returned given {
+    (every file in given.traces { check_trace(file, _) called })
+      and if given.traces.is_empty() { check_trace(none, _) called }
+  }
+
   options = cli.read<Options>("arbiter-replay") catch e { return cli.report(e) }
   if options.traces.is_empty() { return check_trace(none, options.answers).exit_code }
 
   var worst: u8 = 0
-  for file in options.traces {
+  for index, file in options.traces {
+    invariant every earlier in 0..index { check_trace(options.traces[earlier], _) called }
+    invariant worst <= 2
+    invariant if trace.parse_line failed or (judge.ask failed judge.NotChecked) { worst == 2 }
+
     worst = max(worst, check_trace(file, options.answers).exit_code)
   }
 
