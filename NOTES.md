@@ -10,6 +10,8 @@
   with every priority at 0, including the running one.
 - **Does taking a vector change anything?** Here it doesn't. The vector stays pending, and the
   running priority stays as it is, until the trace says otherwise.
+- **Should a trace that's empty or cut short pass?** Here it does, since a trace has no end mark. One
+  that's cut in the middle of `raise 127` is read as `raise 12`.
 - **How long may the arbiter take?** Here a call has hung after about 5 seconds, not counting time
   that the replay is suspended. A normal one takes microseconds.
 
@@ -39,4 +41,5 @@
   still replayed.
 - If one trace has a wrong answer and another is rejected, the exit code is 2.
 - A control character in a trace's name is printed as an escape, such as `\x0a`.
-- An empty trace passes, with 0 steps.
+- If the output can't be written, the exit code is 101, or 141 for a closed pipe.
+- Traces share the arbiter's process, so C that kept state of its own would carry it to the next.
