@@ -29,6 +29,8 @@ pub fn right_answer(state: Registers) -> Vector? {
   var best: Vector? = none
   for vector in 0..vector_count {
     invariant if best is some(leader) { leader < vector and state.is_eligible(leader) }
+
+    // The prover can find this by itself, but it's why the loop is right: `best` leads so far.
     invariant every seen in 0..vector {
       if state.is_eligible(seen) { best is some(leader) and prevails(state, leader, seen) }
     }
