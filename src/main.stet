@@ -80,10 +80,12 @@ fn main() -> u8 {
   claim if result == 0 { judge.ask never failed and trace.parse_line never failed }
   claim if trace.parse_line failed { result == 2 }
   claim if result == 1 { judge.ask failed judge.WrongAnswer }
-  claim if (judge.ask failed judge.NotChecked) { result == 2 }
+  claim if judge.ask failed judge.NotChecked(_) { result == 2 }
 
   // Nor is a trace that couldn't be read.
-  claim if result == 0 { every check_trace(_, _) returned outcome { outcome is :all_right } }
+  claim if result == 0 {
+    every check_trace(_, _) returned outcome { outcome is :all_right }
+  }
 
   // No trace is left out, whatever became of the others.
   claim cli.read<Options> called
@@ -99,7 +101,7 @@ fn main() -> u8 {
   for index, file in options.traces {
     invariant every earlier in 0..index { check_trace(options.traces[earlier], _) called }
     invariant worst <= 2
-    invariant if trace.parse_line failed or (judge.ask failed judge.NotChecked) { worst == 2 }
+    invariant if trace.parse_line failed or judge.ask failed judge.NotChecked(_) { worst == 2 }
 
     worst = max(worst, check_trace(file, options.answers).exit_code)
   }
