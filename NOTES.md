@@ -1,19 +1,9 @@
 # Notes
 
 ## Open questions about the spec
-- **What does a recorded trace look like?** The spec gives no format, only that a line has vector
-  numbers. Here each line is one change to the registers, and the arbiter is asked after each.
-  README.md has the format. A trace holds no answers of its own.
-- **How wide is a priority, and which way does it run?** Here it's any signed 64-bit number, and a
-  larger number is more urgent.
-- **What does the chip hold at reset?** Here each trace starts with nothing pending or enabled, and
-  with every priority at 0, including the running one.
-- **Does taking a vector change anything?** Here it doesn't. The vector stays pending, and the
-  running priority stays as it is, until the trace says otherwise.
-- **Should a trace that's empty or cut short pass?** Here it does, since a trace has no end mark. One
-  that's cut in the middle of `raise 127` is read as `raise 12`.
-- **How long may the arbiter take?** Here a call has hung after about 5 seconds, not counting time
-  that the replay is suspended. A normal one takes microseconds.
+- **With `--strict`, is a trace that's both wrong and incomplete wrong, or incomplete?** Here it's
+  whichever the replay reaches first, since a trace ends at its first failure. So a log that's cut
+  in the middle of `answer 127` has the wrong answer 12, and exits with 1.
 
 ## Rules that must always hold
 1. A vector that the arbiter returns is pending, enabled and strictly above the running priority.
@@ -25,8 +15,17 @@
    once at each step.
 5. A trace line with a vector past 127 is rejected, and never wrapped onto another vector.
 6. A trace line changes what it names, and nothing else.
+7. A recorded answer passes exactly when it's the right answer for the registers at its line. The
+   first wrong one is reported, with a true reason.
+8. With `--strict`, a trace passes only if it has steps, an answer for each, and its `end`.
+9. A wrong answer is never pinned. A finished pin of one or more steps passes `--strict`, and
+   pinning it again gives the same bytes.
 
 ## Other rules
+- Taking a vector changes nothing. It stays pending, and the running priority stays as it is, until
+  the trace says otherwise.
+- A call of the arbiter has hung after about 5 seconds, not counting time that the replay is
+  suspended.
 - A crash or a hang of the arbiter counts as a wrong answer at that step, and so does a result that
   isn't a vector or none. After a crash or a hang, the next trace gets a new process.
 - If the machine can't call the arbiter or check its answer, as when it's short of open files or
@@ -39,7 +38,13 @@
   may have a sign, and a vector may not.
 - A trace ends at its first wrong answer or bad line, and the rest of it isn't read. Later traces are
   still replayed.
-- If one trace has a wrong answer and another is rejected, the exit code is 2.
+- A bad line is neither a step nor an `end`. So with `--strict`, one that follows a step with no
+  recorded answer gets its own complaint.
+- A pin gets its `end` once the whole input has passed, and not at the input's own `end`.
+- A step is pinned as soon as the old arbiter's answer has been checked. It stays written even if its
+  recorded answer then turns out to be wrong or missing.
+- The pin of a trace with no steps is just `end`, which doesn't pass `--strict`.
+- If one trace has a wrong answer and another is rejected or incomplete, the exit code is 2.
 - A control character in a trace's name is printed as an escape, such as `\x0a`.
 - If the output can't be written, the exit code is 101, or 141 for a closed pipe.
 - Traces share the arbiter's process, so C that kept state of its own would carry it to the next.
