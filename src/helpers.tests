@@ -39,6 +39,27 @@ pub fn model_pick(state: Registers) -> Int? {
   eligible.filter(vector => state.priorities[vector] == highest).min()
 }
 
+// Why a recorded answer is wrong, or none if it's right. It calls none of the program's code
+// either.
+pub fn model_reason(state: Registers, answer: Int?) -> Text? {
+  right = model_pick(state)
+  if answer == right { return none }
+
+  vector = answer else return "a vector is eligible"
+  bit = u8(1) << (vector % 8)
+  priority = state.priorities[vector]
+  if (state.pending.le_bytes()[vector / 8] & bit) == 0 { return "it isn't pending" }
+  if (state.enabled.le_bytes()[vector / 8] & bit) == 0 { return "it isn't enabled" }
+  if priority <= state.running_priority { return "it isn't above the running priority" }
+
+  // A vector with a higher priority would be able to preempt this one.
+  if model_pick(Registers { ..state, running_priority: priority }) is not none {
+    return "an eligible vector has a higher priority"
+  }
+
+  "a tie goes to the lowest vector"
+}
+
 // An arbiter with a classic bug. It's right until there's a tie, which it gives to the highest
 // vector.
 pub data TiesGoHigh {}
