@@ -6,6 +6,7 @@ import io
 import system
 import ./arbiter { Arbiter }
 import ./judge
+import ./recorded
 import ./replay { Replay }
 import ./report
 import ./trace
@@ -38,7 +39,8 @@ fn check_trace(file: cli.File?, shows_answers: Bool) -> Outcome {
   // No line is replayed after one that fails, and the verdict says how it failed.
   claim before Replay.feed(_, _) { Replay.feed never failed }
   claim if result is :all_right { Replay.feed never failed }
-  claim (result is :wrong) == (Replay.feed failed judge.WrongAnswer)
+  claim (result is :wrong)
+    == (Replay.feed failed judge.WrongAnswer(_) or Replay.feed failed recorded.WrongAnswer(_))
 
   // A trace passes just when it was read to its end.
   claim io.reader_or_stdin called
@@ -62,6 +64,11 @@ fn check_trace(file: cli.File?, shows_answers: Bool) -> Outcome {
         Console.print(report.evidence(wrong))
         :wrong
       }
+      recorded.WrongAnswer(wrong) => {
+        Console.print("{name}:{replay.lines}: the recorded answer was wrong at step {replay.steps}")
+        Console.print(report.recorded_evidence(wrong))
+        :wrong
+      }
       judge.NotChecked(_) => complain(
         "{name}:{replay.lines}: step {replay.steps} couldn't be checked. "
           + "The machine may be short of memory or open files"
@@ -71,15 +78,21 @@ fn check_trace(file: cli.File?, shows_answers: Bool) -> Outcome {
     }
   }
 
-  Console.print("{name}: {replay.steps.with_noun("step", "steps")}, no wrong answers")
+  Console.print("{name}: {report.summary(replay)}")
   :all_right
 }
 
 fn main() -> u8 {
   // A wrong answer or a rejected line, in any trace, is never hidden from the exit code.
-  claim if result == 0 { judge.ask never failed and trace.parse_line never failed }
+  claim if result == 0 {
+    judge.ask never failed and recorded.check never failed and trace.parse_line never failed
+  }
+
   claim if trace.parse_line failed { result == 2 }
-  claim if result == 1 { judge.ask failed judge.WrongAnswer }
+  claim if result == 1 {
+    judge.ask failed judge.WrongAnswer(_) or recorded.check failed
+  }
+
   claim if judge.ask failed judge.NotChecked(_) { result == 2 }
 
   // Nor is a trace that couldn't be read.

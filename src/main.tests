@@ -192,6 +192,137 @@ test "--answers prints each answer up to the wrong one" with scenarios {
   })
 }
 
+// Replays these traces through the old arbiter.
+fn replay_files(command: Str, traces: [(Str, Str)]) -> CommandResult {
+  var outcome = CommandResult {}
+  with_old_arbiter(() => {
+    for (name, text) in traces { scenarios.write_file(name, text) }
+    outcome = run_command(command)
+  })
+
+  outcome
+}
+
+test "recorded answers are counted, and --answers lists only steps" with scenarios {
+  input = """
+    answer none
+    priority 5 2
+    enable 5
+    raise 5
+    answer 5
+    answer 005 # asked twice
+    running 2
+    answer none
+    """
+
+  with_old_arbiter(() => {
+    expect run_command("--answers", input: input) == CommandResult {
+      stdout: "step 1: none\nstep 2: none\nstep 3: vector 5\nstep 4: none\n"
+        + "stdin: 4 steps, 4 recorded answers, no wrong answers\n",
+    }
+  })
+}
+
+test "a wrong recorded answer ends its trace, and is reported at its own line" with scenarios {
+  log = """
+    # the replacement
+    priority 3 1
+    priority 70 1
+    enable 3
+    enable 70
+    raise 70
+    answer 70
+    raise 3
+    answer 70
+    raise 200
+    """
+
+  expect replay_files("new.trace", [("new.trace", log)]) == CommandResult {
+    exit_code: 1,
+    stdout: """
+      new.trace:9: the recorded answer was wrong at step 6
+      pending           0x00000000000000400000000000000008
+      enabled           0x00000000000000400000000000000008
+      running priority  0
+      requested         vector 3 at priority 1
+      requested         vector 70 at priority 1
+      right answer      vector 3
+      recorded answer   vector 70
+      why               a tie goes to the lowest vector
+
+      """,
+  }
+}
+
+test "each other reason is reported, and each trace starts afresh" with scenarios {
+  traces: List<(Str, Str)> = [
+    ("a", "answer 0\n"),
+    ("b", "raise 127\nanswer 127\n"),
+    ("c", "priority 1 4\nenable 1\nraise 1\nrunning 4\nanswer 1\n"),
+    (
+      "d",
+      "running -1\nenable 0\nenable 1\nenable 64\nraise 0\nraise 1\nraise 64\npriority 64 1\nanswer 1\n",
+    ),
+    ("e", "running -1\nenable 0\nraise 0\nanswer 0\nanswer none\n"),
+    ("f", "raise 0\nanswer none\n"),
+  ]
+
+  expect replay_files("a b c d e f", traces) == CommandResult {
+    exit_code: 1,
+    stdout: """
+      a:1: the recorded answer was wrong at step 0
+      pending           0x00000000000000000000000000000000
+      enabled           0x00000000000000000000000000000000
+      running priority  0
+      right answer      none
+      recorded answer   vector 0
+      why               it isn't pending
+      b:2: the recorded answer was wrong at step 1
+      pending           0x80000000000000000000000000000000
+      enabled           0x00000000000000000000000000000000
+      running priority  0
+      right answer      none
+      recorded answer   vector 127
+      why               it isn't enabled
+      c:5: the recorded answer was wrong at step 4
+      pending           0x00000000000000000000000000000002
+      enabled           0x00000000000000000000000000000002
+      running priority  4
+      requested         vector 1 at priority 4
+      right answer      none
+      recorded answer   vector 1
+      why               it isn't above the running priority
+      d:9: the recorded answer was wrong at step 8
+      pending           0x00000000000000010000000000000003
+      enabled           0x00000000000000010000000000000003
+      running priority  -1
+      requested         vector 0 at priority 0
+      requested         vector 1 at priority 0
+      requested         vector 64 at priority 1
+      right answer      vector 64
+      recorded answer   vector 1
+      why               an eligible vector has a higher priority
+      e:5: the recorded answer was wrong at step 3
+      pending           0x00000000000000000000000000000001
+      enabled           0x00000000000000000000000000000001
+      running priority  -1
+      requested         vector 0 at priority 0
+      right answer      vector 0
+      recorded answer   none
+      why               a vector is eligible
+      f: 1 step, 1 recorded answer, no wrong answers
+
+      """,
+  }
+}
+
+test "an arbiter that's wrong is reported before the answer recorded for that step" with scenarios {
+  with_buggy_arbiter(() => {
+    scenarios.write_file("tie", tie.replace("raise 5", each("answer 3", "answer 70")))
+    expect run_command("tie") == CommandResult { exit_code: 1, stdout: tie_report }
+  })
+}
+
 // Generated traces use a few vectors, at the edges of each half of a mask, so that they compete.
 table Device | vector: Int {
   first      | 0

@@ -1,9 +1,10 @@
-// Replays one trace a line at a time, from reset, and has the arbiter's answer checked at each
-// step.
+// Replays one trace a line at a time, from reset. It has the arbiter's answer checked at each step,
+// and each recorded answer at its line.
 import ./arbiter { Arbiter }
 import ./judge
+import ./recorded
 import ./registers { Event, Registers, Vector }
-import ./trace
+import ./trace { Entry }
 import ./trace_format { has_vector_past_127, hides_a_line, is_blank, spells }
 
 // A step is a line that has an event. Steps and lines both count from 1.
@@ -14,6 +15,7 @@ pub type Replay {
   state: Registers = Registers {},
   pub readonly lines: Size = 0,
   pub readonly steps: Size = 0,
+  pub readonly recorded_answers: Size = 0,
 }
 
 pub fn Replay.new() -> Replay { Replay {} }
@@ -24,7 +26,8 @@ fn applied(take state: Registers, event: Event) -> Registers {
   state
 }
 
-// Returns none if the line has no event. Fails with a trace.BadLine, or as judge.ask does.
+// Returns none if the line has no event. Fails with a trace.BadLine, or as judge.ask or
+// recorded.check does.
 pub fn Replay.feed(edit self, line: [u8]) -> Step? {
   // A step that passes had the right answer, for the registers as its line left them.
   claim if succeeds and result is some(step) {
@@ -37,15 +40,30 @@ pub fn Replay.feed(edit self, line: [u8]) -> Step? {
   // A line that spells an event is a step, which applies that event and no other, and passes only
   // by being judged.
   claim every event: Event {
-    if spells(line, event) {
+    if spells(line, :step(event)) {
       @state == applied(old @state, event)
         and @steps == old @steps + 1
         and (fails judge.WrongAnswer or fails judge.NotChecked or (succeeds and result is not none))
     }
   }
 
+  // A recorded answer passes just when it's the right one. It changes no register, isn't a step and
+  // doesn't ask the arbiter.
+  claim every answer: Vector? {
+    if spells(line, :answer(answer)) {
+      @state == old @state
+        and @steps == old @steps
+        and Arbiter.pick never called
+        and if answer == judge.right_answer(@state) {
+          succeeds and result is none and @recorded_answers == old @recorded_answers + 1
+        } else {
+          fails recorded.WrongAnswer(wrong) and wrong.state == @state and wrong.answer == answer
+        }
+    }
+  }
+
   // Any other line changes nothing. It's skipped if it's blank, and otherwise rejected.
-  claim if every event: Event { not spells(line, event) } {
+  claim if every entry: Entry { not spells(line, entry) } {
     @state == old @state
       and @steps == old @steps
       and if is_blank(line) { succeeds and result is none } else { fails trace.BadLine }
@@ -73,7 +91,18 @@ pub fn Replay.feed(edit self, line: [u8]) -> Step? {
   claim @lines == old @lines + 1
 
   @lines += 1
-  event = try trace.parse_line(line)
+  match try trace.parse_line(line) {
+    :step(event) => return @take_step(event)
+    :answer(answer) => {
+      recorded.check(@state, answer)
+      @recorded_answers += 1
+    }
+  }
+
+  none
+}
+
+fn Replay.take_step(edit self, event: Event) -> Step {
   @steps += 1
   @state.apply(event)
   Step { number: @steps, answer: judge.ask(@state) }

@@ -27,6 +27,15 @@ test "blank lines and comments are lines, but not steps" {
   expect replay.lines == 4 and replay.steps == 2
 }
 
+test "a recorded answer isn't a step, changes no register and doesn't ask the arbiter" {
+  var replay = Replay.new()
+  lines = ["answer none", "priority 9 1", "enable 9", "raise 9", "answer 9", "answer 9"]
+  expect replay.answers(lines) == [none, none, 9]
+  expect replay.feed("answer 8") fails recorded.WrongAnswer { fault: :not_pending, .. }
+  expect replay.state == after(request(9, 1))
+  expect replay.steps == 3 and replay.recorded_answers == 3 and Arbiter.pick.calls.size == 3
+}
+
 test "a rejected line changes no register, and the arbiter isn't asked" {
   var replay = Replay.new()
   expect replay.feed("raise 133") fails trace.BadLine.vector_too_large

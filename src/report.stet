@@ -1,6 +1,8 @@
 // The wording of answers and verdicts.
 import ./judge { Reply, WrongAnswer }
-import ./registers { vector_count }
+import ./recorded
+import ./registers { Registers, vector_count }
+import ./replay { Replay }
 
 pub fn answer_text(answer: Int?) -> Text {
   if answer is some(number) { "vector {number}" } else { "none" }
@@ -15,10 +17,34 @@ fn reply_text(reply: Reply) -> Text {
   }
 }
 
-// Shows all that the answer depended on. Only the priorities of vectors that are both pending and
-// enabled can matter, so the others are left out.
+// What a trace that passed had in it.
+pub fn summary(replay: Replay) -> Text {
+  var text = replay.steps.with_noun("step", "steps")
+  if replay.recorded_answers > 0 {
+    text.add(", {replay.recorded_answers.with_noun("recorded answer", "recorded answers")}")
+  }
+
+  text + ", no wrong answers"
+}
+
 pub fn evidence(wrong: WrongAnswer) -> Text {
-  state = wrong.state
+  """
+    {registers_text(wrong.state)}
+    arbiter's answer  {reply_text(wrong.reply)}
+    """
+}
+
+pub fn recorded_evidence(wrong: recorded.WrongAnswer) -> Text {
+  """
+    {registers_text(wrong.state)}
+    recorded answer   {answer_text(wrong.answer)}
+    why               {wrong.fault.reason}
+    """
+}
+
+// Shows the right answer, and all that it depended on. Only the priorities of vectors that are both
+// pending and enabled can matter, so the others are left out.
+fn registers_text(state: Registers) -> Text {
   var text = """
     pending           0x{state.pending.hex(32)}
     enabled           0x{state.enabled.hex(32)}
@@ -32,7 +58,6 @@ pub fn evidence(wrong: WrongAnswer) -> Text {
     }
   }
 
-  text.add("right answer      {answer_text(judge.right_answer(state))}\n")
-  text.add("arbiter's answer  {reply_text(wrong.reply)}")
+  text.add("right answer      {answer_text(judge.right_answer(state))}")
   text
 }

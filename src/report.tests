@@ -1,5 +1,4 @@
 import ./helpers { after, model_pick, request }
-import ./registers { Registers }
 
 test "the evidence has both masks, and the priority of each vector that's in both" {
   state = after(request(4, 2) + request(127, 3) + [:raise(0), :enable(64), :running(2)])

@@ -4,8 +4,11 @@ must not panic
 import ./registers { Event, Vector }
 import ./trace_format { has_vector_past_127, is_blank, spells }
 
+// What a line says, if it isn't blank.
+pub type Entry = step(Event) | answer(Vector?)
+
 pub table BadLine  | message: Text {
-  unknown_event    | "expected raise V, clear V, enable V, disable V, priority V P or running P"
+  unknown_event    | "expected raise V, clear V, enable V, disable V, priority V P, running P, answer V or answer none"
   not_a_vector     | "a vector is a decimal number from 0 to 127"
   vector_too_large | "the vector number is past 127"
   not_a_priority   | "a priority is a decimal number that fits in a signed 64-bit integer"
@@ -13,13 +16,13 @@ pub table BadLine  | message: Text {
 }
 
 // Returns none for a line that's blank or only a comment.
-pub fn parse_line(line: [u8]) -> Event? {
-  // A line is skipped just when it's blank, and is read as an event just when it spells that one.
+pub fn parse_line(line: [u8]) -> Entry? {
+  // A line is skipped just when it's blank, and is read as an entry just when it spells that one.
   // So every other line is rejected.
   claim (succeeds and result is none) == is_blank(line)
-  claim if succeeds and result is some(event) { spells(line, event) }
-  claim every event: Event {
-    if spells(line, event) { succeeds and result == event }
+  claim if succeeds and result is some(entry) { spells(line, entry) }
+  claim every entry: Entry {
+    if spells(line, entry) { succeeds and result == entry }
   }
 
   claim if has_vector_past_127(line) { fails }
@@ -31,7 +34,15 @@ pub fn parse_line(line: [u8]) -> Event? {
 
   (content, _) = line.cut('#')
   words = content.words().list()
-  if words.is_empty() { none } else { parse_event(words) }
+  if words.is_empty() { none } else { parse_entry(words) }
+}
+
+fn parse_entry(words: [[u8]]) -> Entry {
+  match words {
+    ["answer", "none"] => :answer(none)
+    ["answer", vector] => :answer(parse_vector(vector))
+    else => :step(parse_event(words))
+  }
 }
 
 fn parse_event(words: [[u8]]) -> Event {

@@ -1,28 +1,37 @@
 test "each event is read" {
-  expect parse_line("raise 0") == :raise(0)
-  expect parse_line("clear 127") == :clear(127)
-  expect parse_line("enable 64") == :enable(64)
-  expect parse_line("disable 010") == :disable(10)
-  expect parse_line("priority 5 300") == :priority(5, 300)
-  expect parse_line("running -1") == :running(-1)
-  expect parse_line("running +01") == :running(1)
+  expect parse_line("raise 0") == :step(:raise(0))
+  expect parse_line("clear 127") == :step(:clear(127))
+  expect parse_line("enable 64") == :step(:enable(64))
+  expect parse_line("disable 010") == :step(:disable(10))
+  expect parse_line("priority 5 300") == :step(:priority(5, 300))
+  expect parse_line("running -1") == :step(:running(-1))
+  expect parse_line("running +01") == :step(:running(1))
+}
+
+test "a recorded answer is read" {
+  expect parse_line("answer 0") == :answer(0)
+  expect parse_line(" answer\t0127 # last") == :answer(127)
+  expect parse_line("answer none") == :answer(none)
+  expect parse_line(each("answer None", "answer nothing", "raise none")) fails BadLine.not_a_vector
+  expect parse_line(each("answer", "answer 1 2", "answer none 1")) fails BadLine.unknown_event
 }
 
 test "blanks and comments are skipped" {
   expect parse_line(each("", " \t", "# raise 500", "  #")) is none
-  expect parse_line("\tpriority  5\t3  # the timer") == :priority(5, 3)
-  expect parse_line(concat(["raise 5# ", [0xff]])) == :raise(5)
+  expect parse_line("\tpriority  5\t3  # the timer") == :step(:priority(5, 3))
+  expect parse_line(concat(["raise 5# ", [0xff]])) == :step(:raise(5))
 }
 
 test "text after a CR is rejected, but a CR at the end isn't" {
   first = each("", "raise", "raise 1", "raise 1 # note", "# note", "# note\r")
   expect parse_line("{first}\r{each("1", "raise 2", " raise 128", "# note")}") fails BadLine.lone_cr
-  expect parse_line("raise 1{each("\r", "\r\r", " # note\r ")}") == :raise(1)
+  expect parse_line("raise 1{each("\r", "\r\r", " # note\r ")}") == :step(:raise(1))
 }
 
-// Tries each event that names a vector.
+// Tries each line that names a vector.
 fn line_naming(vector: Str) -> Text {
-  each("raise V", "clear V", "enable V", "disable V", "priority V 1").replace("V", vector)
+  each("raise V", "clear V", "enable V", "disable V", "priority V 1", "answer V")
+    .replace("V", vector)
 }
 
 test "every vector is accepted" { expect parse_line(line_naming("{each(0..128)}")) is not none }
@@ -47,8 +56,8 @@ test "a vector is only decimal digits" {
 }
 
 test "any 64-bit priority is read" (priority: Int) {
-  expect parse_line("running {priority}") == :running(priority)
-  expect parse_line("priority 1 {priority}") == :priority(1, priority)
+  expect parse_line("running {priority}") == :step(:running(priority))
+  expect parse_line("priority 1 {priority}") == :step(:priority(1, priority))
 }
 
 test "a priority that doesn't fit is rejected" {

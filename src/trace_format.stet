@@ -1,6 +1,7 @@
 // What a trace line means, as README.md gives it. This is only for claims, and shares no code with
 // the reader in trace.stet.
 import ./registers { Event }
+import ./trace { Entry }
 
 // The words before any comment.
 spec fn words_of(line: [u8]) -> List<List<u8>> { line[..line.find('#') else line.size].word_list() }
@@ -24,10 +25,19 @@ pub spec fn hides_a_line(line: [u8]) -> Bool {
 // Whether the line is blank or only a comment.
 pub spec fn is_blank(line: [u8]) -> Bool { words_of(line).size == 0 and not hides_a_line(line) }
 
-// Whether the line is a way to write this event.
-pub spec fn spells(line: [u8], event: Event) -> Bool {
+// Whether the line is a way to write this entry.
+pub spec fn spells(line: [u8], entry: Entry) -> Bool {
   words = words_of(line)
-  not hides_a_line(line) and match event {
+  not hides_a_line(line) and match entry {
+    :step(event) => spells_event(words, event)
+    :answer(answer) => words.size == 2
+      and words[0] == "answer"
+      and if answer is some(vector) { spells_vector(words[1], vector) } else { words[1] == "none" }
+  }
+}
+
+spec fn spells_event(words: List<List<u8>>, event: Event) -> Bool {
+  match event {
     :raise(vector) => words.size == 2 and words[0] == "raise" and spells_vector(words[1], vector)
     :clear(vector) => words.size == 2 and words[0] == "clear" and spells_vector(words[1], vector)
     :enable(vector) => words.size == 2 and words[0] == "enable" and spells_vector(words[1], vector)
