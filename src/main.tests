@@ -213,6 +213,9 @@ test "recorded answers are counted, and --answers lists only steps" with scenari
     answer 005 # asked twice
     running 2
     answer none
+    end
+
+    # done
     """
 
   with_old_arbiter(() => {
@@ -321,6 +324,29 @@ test "an arbiter that's wrong is reported before the answer recorded for that st
     scenarios.write_file("tie", tie.replace("raise 5", each("answer 3", "answer 70")))
     expect run_command("tie") == CommandResult { exit_code: 1, stdout: tie_report }
   })
+}
+
+test "an answer past 127 is rejected, and so is one after the end" with scenarios {
+  traces: List<(Str, Str)> = [
+    ("wrap", "priority 5 1\nenable 5\nraise 5\nanswer 133\n"),
+    ("late", "raise 1\nend\nanswer none\n"),
+    ("plain", "raise 1\nend\n"),
+  ]
+
+  expect replay_files("wrap late plain", traces) == CommandResult {
+    exit_code: 2,
+    stdout: "plain: 1 step, no wrong answers\n",
+    stderr: "arbiter-replay: wrap:4: the vector number is past 127\n"
+      + "arbiter-replay: late:3: only blank lines and comments may follow the end line\n",
+  }
+}
+
+test "the complaint about an unknown line lists every kind" with scenarios {
+  expect replay_files("t", [("t", "take 5")]) == CommandResult {
+    exit_code: 2,
+    stderr: "arbiter-replay: t:1: expected raise V, clear V, enable V, disable V, priority V P, "
+      + "running P, answer V, answer none or end\n",
+  }
 }
 
 // Generated traces use a few vectors, at the edges of each half of a mask, so that they compete.

@@ -16,6 +16,7 @@ pub type Replay {
   pub readonly lines: Size = 0,
   pub readonly steps: Size = 0,
   pub readonly recorded_answers: Size = 0,
+  has_ended: Bool = false,
 }
 
 pub fn Replay.new() -> Replay { Replay {} }
@@ -40,7 +41,7 @@ pub fn Replay.feed(edit self, line: [u8]) -> Step? {
   // A line that spells an event is a step, which applies that event and no other, and passes only
   // by being judged.
   claim every event: Event {
-    if spells(line, :step(event)) {
+    if spells(line, :step(event)) and not old @has_ended {
       @state == applied(old @state, event)
         and @steps == old @steps + 1
         and (fails judge.WrongAnswer or fails judge.NotChecked or (succeeds and result is not none))
@@ -50,7 +51,7 @@ pub fn Replay.feed(edit self, line: [u8]) -> Step? {
   // A recorded answer passes just when it's the right one. It changes no register, isn't a step and
   // doesn't ask the arbiter.
   claim every answer: Vector? {
-    if spells(line, :answer(answer)) {
+    if spells(line, :answer(answer)) and not old @has_ended {
       @state == old @state
         and @steps == old @steps
         and Arbiter.pick never called
@@ -62,8 +63,13 @@ pub fn Replay.feed(edit self, line: [u8]) -> Step? {
     }
   }
 
-  // Any other line changes nothing. It's skipped if it's blank, and otherwise rejected.
-  claim if every entry: Entry { not spells(line, entry) } {
+  // Only `end` closes a trace, and it isn't a step.
+  claim @has_ended == (old @has_ended or spells(line, :end))
+  claim if spells(line, :end) and not old @has_ended { succeeds and result is none }
+
+  // Any other line changes nothing, and nor does any line after the end. It's skipped if it's
+  // blank, and otherwise rejected.
+  claim if old @has_ended or every entry: Entry { not spells(line, entry) } {
     @state == old @state
       and @steps == old @steps
       and if is_blank(line) { succeeds and result is none } else { fails trace.BadLine }
@@ -91,12 +97,16 @@ pub fn Replay.feed(edit self, line: [u8]) -> Step? {
   claim @lines == old @lines + 1
 
   @lines += 1
-  match try trace.parse_line(line) {
+  entry = try trace.parse_line(line)
+  if @has_ended { fail trace.BadLine.after_end }
+
+  match entry {
     :step(event) => return @take_step(event)
     :answer(answer) => {
       recorded.check(@state, answer)
       @recorded_answers += 1
     }
+    :end => @has_ended = true
   }
 
   none

@@ -36,6 +36,16 @@ test "a recorded answer isn't a step, changes no register and doesn't ask the ar
   expect replay.steps == 3 and replay.recorded_answers == 3 and Arbiter.pick.calls.size == 3
 }
 
+test "only blank lines and comments may follow the end" {
+  var replay = Replay.new()
+  expect replay.answers(["raise 1", "end", "", " # done"]) == [none]
+  expect replay.feed(
+    each("raise 2", "answer none", "answer 2", "end")
+  ) fails trace.BadLine.after_end
+  expect replay.state == after([:raise(1)])
+  expect replay.steps == 1 and replay.recorded_answers == 0 and Arbiter.pick.calls.size == 1
+}
+
 test "a rejected line changes no register, and the arbiter isn't asked" {
   var replay = Replay.new()
   expect replay.feed("raise 133") fails trace.BadLine.vector_too_large

@@ -5,14 +5,18 @@ import ./registers { Event, Vector }
 import ./trace_format { has_vector_past_127, is_blank, spells }
 
 // What a line says, if it isn't blank.
-pub type Entry = step(Event) | answer(Vector?)
+pub type Entry = step(Event) | answer(Vector?) | end
+
+const line_forms =
+  "raise V, clear V, enable V, disable V, priority V P, running P, answer V, answer none or end"
 
 pub table BadLine  | message: Text {
-  unknown_event    | "expected raise V, clear V, enable V, disable V, priority V P, running P, answer V or answer none"
+  unknown_event    | "expected {line_forms}"
   not_a_vector     | "a vector is a decimal number from 0 to 127"
   vector_too_large | "the vector number is past 127"
   not_a_priority   | "a priority is a decimal number that fits in a signed 64-bit integer"
   lone_cr          | "a line has to end with LF or CR LF, and not CR alone"
+  after_end        | "only blank lines and comments may follow the end line"
 }
 
 // Returns none for a line that's blank or only a comment.
@@ -41,6 +45,7 @@ fn parse_entry(words: [[u8]]) -> Entry {
   match words {
     ["answer", "none"] => :answer(none)
     ["answer", vector] => :answer(parse_vector(vector))
+    ["end"] => :end
     else => :step(parse_event(words))
   }
 }

@@ -16,6 +16,11 @@ test "a recorded answer is read" {
   expect parse_line(each("answer", "answer 1 2", "answer none 1")) fails BadLine.unknown_event
 }
 
+test "the end is a word by itself" {
+  expect parse_line(each("end", " end # done")) == :end
+  expect parse_line(each("end 1", "END", "en")) fails BadLine.unknown_event
+}
+
 test "blanks and comments are skipped" {
   expect parse_line(each("", " \t", "# raise 500", "  #")) is none
   expect parse_line("\tpriority  5\t3  # the timer") == :step(:priority(5, 3))

@@ -33,6 +33,7 @@ pub spec fn spells(line: [u8], entry: Entry) -> Bool {
     :answer(answer) => words.size == 2
       and words[0] == "answer"
       and if answer is some(vector) { spells_vector(words[1], vector) } else { words[1] == "none" }
+    :end => words.size == 1 and words[0] == "end"
   }
 }
 
