@@ -1,4 +1,4 @@
-// arbiter-replay [--answers] [TRACE...]
+// arbiter-replay [--answers] [--strict] [TRACE...]
 //
 // Replays each trace through the old C arbiter, and prints a verdict for it.
 import cli
@@ -7,7 +7,7 @@ import system
 import ./arbiter { Arbiter }
 import ./judge
 import ./recorded
-import ./replay { Replay }
+import ./replay { Incomplete, Replay }
 import ./report
 import ./trace
 
@@ -17,7 +17,8 @@ claim never uses Arbiter except [judge.ask]
 // Replays traces through the old interrupt arbiter, and checks every answer.
 data Options {
   traces: List<cli.File>,  // standard input if there are none
-  answers: Bool,           // print the arbiter's answer at each step
+  answers: Bool,  // print the arbiter's answer at each step
+  strict: Bool,  // refuse a trace unless it has steps, a recorded answer for each, and an end line
 }
 
 Options is cli.Cli { traces as "TRACE" }
@@ -34,30 +35,34 @@ fn complain(message: Str) -> Outcome {
   :not_checked
 }
 
-// Stops at the trace's first wrong answer, bad line or step that can't be checked.
-fn check_trace(file: cli.File?, shows_answers: Bool) -> Outcome {
+// Stops at the trace's first wrong answer, bad line, missing answer or step that can't be checked.
+fn check_trace(file: cli.File?, options: Options) -> Outcome {
   // No line is replayed after one that fails, and the verdict says how it failed.
   claim before Replay.feed(_, _) { Replay.feed never failed }
   claim if result is :all_right { Replay.feed never failed }
   claim (result is :wrong)
     == (Replay.feed failed judge.WrongAnswer(_) or Replay.feed failed recorded.WrongAnswer(_))
 
-  // A trace passes just when it was read to its end.
+  // A trace passes just when it was read to its end, and wasn't found incomplete there.
   claim io.reader_or_stdin called
-  claim (result is :all_right) == (io.Reader.each_line returned _)
+  claim (result is :all_right) == (io.Reader.each_line returned _ and Replay.finish returned _)
 
   name = system.unquoted_line(if file is some(named) { named.text() } else { "stdin" })
-  var replay = Replay.new()
-  io.reader_or_stdin(file?.path()).each_line(line => {
-    // Each line that's read is replayed once, as it is.
-    claim Replay.feed.calls.size == 1
-    claim before Replay.feed(_, fed) { fed == line }
+  var replay = Replay.new(options.strict)
+  {
+    io.reader_or_stdin(file?.path()).each_line(line => {
+      // Each line that's read is replayed once, as it is.
+      claim Replay.feed.calls.size == 1
+      claim before Replay.feed(_, fed) { fed == line }
 
-    step = replay.feed(line) else return
-    if shows_answers {
-      Console.print("step {step.number}: {report.answer_text(step.answer)}")
-    }
-  }) catch e {
+      step = replay.feed(line) else return
+      if options.answers {
+        Console.print("step {step.number}: {report.answer_text(step.answer)}")
+      }
+    })
+
+    replay.finish()
+  } catch e {
     return match e {
       judge.WrongAnswer(wrong) => {
         Console.print("{name}:{replay.lines}: the arbiter was wrong at step {replay.steps}")
@@ -74,6 +79,10 @@ fn check_trace(file: cli.File?, shows_answers: Bool) -> Outcome {
           + "The machine may be short of memory or open files"
       )
       trace.BadLine(bad) => complain("{name}:{replay.lines}: {bad.message}")
+      Incomplete.unanswered(step, line) =>
+        complain("{name}:{line}: step {step} has no recorded answer")
+      Incomplete.no_end => complain("{name}: the trace has no end line")
+      Incomplete.no_steps => complain("{name}: the trace has no steps")
       io.Error(reason) => complain("{reason}")
     }
   }
@@ -108,7 +117,7 @@ fn main() -> u8 {
   }
 
   options = cli.read<Options>("arbiter-replay") catch e { return cli.report(e) }
-  if options.traces.is_empty() { return check_trace(none, options.answers).exit_code }
+  if options.traces.is_empty() { return check_trace(none, options).exit_code }
 
   var worst: u8 = 0
   for index, file in options.traces {
@@ -116,7 +125,7 @@ fn main() -> u8 {
     invariant worst <= 2
     invariant if trace.parse_line failed or judge.ask failed judge.NotChecked(_) { worst == 2 }
 
-    worst = max(worst, check_trace(file, options.answers).exit_code)
+    worst = max(worst, check_trace(file, options).exit_code)
   }
 
   worst

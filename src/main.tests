@@ -349,6 +349,54 @@ test "the complaint about an unknown line lists every kind" with scenarios {
   }
 }
 
+test "--strict stops at a step with no answer, and passes only a complete trace" with scenarios {
+  traces: List<(Str, Str)> = [
+    ("gap", "raise 1\nanswer none\nenable 1\n# lost\npriority 1 1\nanswer 1\nend\n"),
+    ("cut", "raise 1\nanswer none\n"),
+    ("bare", "answer none\nend\n"),
+    ("whole", "raise 1\nanswer none\nend"),
+  ]
+
+  expect replay_files("--strict --answers gap cut bare whole", traces) == CommandResult {
+    exit_code: 2,
+    stdout: "step 1: none\nstep 2: none\nstep 1: none\nstep 1: none\n"
+      + "whole: 1 step, 1 recorded answer, no wrong answers\n",
+    stderr: "arbiter-replay: gap:3: step 2 has no recorded answer\n"
+      + "arbiter-replay: cut: the trace has no end line\n"
+      + "arbiter-replay: bare: the trace has no steps\n",
+  }
+}
+
+test "--strict gives the first complaint that applies" with scenarios {
+  (text, complaint) = each(
+    ("", "t: the trace has no end line"),
+    ("end", "t: the trace has no steps"),
+    ("\nraise 1\n# lost\n", "t:2: step 1 has no recorded answer"),
+    ("raise 1\nend\nanswer none", "t:1: step 1 has no recorded answer"),
+    ("raise 1\nraise 128", "t:2: the vector number is past 127"),
+    // An earlier step's spare answer doesn't make up for a missing one.
+    ("answer none\nraise 1\nend", "t:2: step 1 has no recorded answer"),
+    ("raise 1\nanswer none\nanswer none\nraise 2\nend", "t:4: step 2 has no recorded answer"),
+  )
+
+  expect replay_files("--strict t", [("t", text)])
+    == CommandResult { exit_code: 2, stderr: "arbiter-replay: {complaint}\n" }
+}
+
+test "a log that's cut short anywhere doesn't pass --strict" with scenarios {
+  log = "running -1\nanswer none\nenable 12\nanswer none\nraise 12\nanswer 12\nend"
+  size = each(0..log.size)
+  outcome = replay_files("--strict t", [("t", log[..size])])
+
+  // What's left of `answer 12` can be a wrong answer.
+  if log[..size].ends_with("answer 1") {
+    expect outcome.exit_code == 1
+    expect outcome.stdout.starts_with("t:6: the recorded answer was wrong at step 3\n")
+  } else {
+    expect outcome.exit_code == 2 and outcome.stdout == ""
+  }
+}
+
 // Generated traces use a few vectors, at the edges of each half of a mask, so that they compete.
 table Device | vector: Int {
   first      | 0

@@ -10,16 +10,21 @@ import ./trace_format { has_vector_past_127, hides_a_line, is_blank, spells }
 // A step is a line that has an event. Steps and lines both count from 1.
 pub data Step { number: Size, answer: Vector? }
 
+// Why a strict replay gives no verdict. `line` is that of the step.
+pub type Incomplete = unanswered(step: Size, line: Size) | no_end | no_steps
+
 // After a failure, the counts say which line and step it was.
 pub type Replay {
+  is_strict: Bool,
   state: Registers = Registers {},
   pub readonly lines: Size = 0,
   pub readonly steps: Size = 0,
   pub readonly recorded_answers: Size = 0,
+  unanswered_line: Size? = none,  // the latest step's line, until it gets a recorded answer
   has_ended: Bool = false,
 }
 
-pub fn Replay.new() -> Replay { Replay {} }
+pub fn Replay.new(is_strict: Bool = false) -> Replay { Replay { is_strict } }
 
 // This is only for claims. Those on `apply` say what it changes.
 fn applied(take state: Registers, event: Event) -> Registers {
@@ -27,8 +32,13 @@ fn applied(take state: Registers, event: Event) -> Registers {
   state
 }
 
-// Returns none if the line has no event. Fails with a trace.BadLine, or as judge.ask or
-// recorded.check does.
+// Whether the latest step still needs a recorded answer.
+spec fn owes_answer(replay: Replay) -> Bool {
+  replay.is_strict and replay.unanswered_line is not none
+}
+
+// Returns none if the line has no event. Fails with a trace.BadLine or an Incomplete, or as
+// judge.ask or recorded.check does.
 pub fn Replay.feed(edit self, line: [u8]) -> Step? {
   // A step that passes had the right answer, for the registers as its line left them.
   claim if succeeds and result is some(step) {
@@ -41,7 +51,7 @@ pub fn Replay.feed(edit self, line: [u8]) -> Step? {
   // A line that spells an event is a step, which applies that event and no other, and passes only
   // by being judged.
   claim every event: Event {
-    if spells(line, :step(event)) and not old @has_ended {
+    if spells(line, :step(event)) and not old @has_ended and not owes_answer(old self) {
       @state == applied(old @state, event)
         and @steps == old @steps + 1
         and (fails judge.WrongAnswer or fails judge.NotChecked or (succeeds and result is not none))
@@ -64,8 +74,25 @@ pub fn Replay.feed(edit self, line: [u8]) -> Step? {
   }
 
   // Only `end` closes a trace, and it isn't a step.
-  claim @has_ended == (old @has_ended or spells(line, :end))
-  claim if spells(line, :end) and not old @has_ended { succeeds and result is none }
+  claim @has_ended == (old @has_ended or (spells(line, :end) and not owes_answer(old self)))
+  claim if spells(line, :end) and not old @has_ended and not owes_answer(old self) {
+    succeeds and result is none
+  }
+
+  // While an answer is owed, a step or the end is refused, and nothing of it is replayed.
+  claim every entry: Entry {
+    if spells(line, entry)
+        and entry is not :answer(_)
+        and not old @has_ended
+        and owes_answer(old self) {
+      @state == old @state
+        and @steps == old @steps
+        and Arbiter.pick never called
+        and fails Incomplete.unanswered(step, at)
+        and step == @steps
+        and at == old @unanswered_line
+    }
+  }
 
   // Any other line changes nothing, and nor does any line after the end. It's skipped if it's
   // blank, and otherwise rejected.
@@ -99,12 +126,14 @@ pub fn Replay.feed(edit self, line: [u8]) -> Step? {
   @lines += 1
   entry = try trace.parse_line(line)
   if @has_ended { fail trace.BadLine.after_end }
+  if entry is not :answer(_) { @require_answer() }
 
   match entry {
     :step(event) => return @take_step(event)
     :answer(answer) => {
       recorded.check(@state, answer)
       @recorded_answers += 1
+      @unanswered_line = none
     }
     :end => @has_ended = true
   }
@@ -114,6 +143,22 @@ pub fn Replay.feed(edit self, line: [u8]) -> Step? {
 
 fn Replay.take_step(edit self, event: Event) -> Step {
   @steps += 1
+  @unanswered_line = @lines
   @state.apply(event)
   Step { number: @steps, answer: judge.ask(@state) }
+}
+
+fn Replay.require_answer(self) {
+  if @is_strict and @unanswered_line is some(line) { fail Incomplete.unanswered(@steps, line) }
+}
+
+// Call this when the input has run out. Fails with an Incomplete.
+pub fn Replay.finish(self) {
+  claim succeeds == (not @is_strict or (not owes_answer(self) and @has_ended and @steps > 0))
+
+  if not @is_strict { return }
+
+  @require_answer()
+  if not @has_ended { fail Incomplete.no_end }
+  if @steps == 0 { fail Incomplete.no_steps }
 }
