@@ -1,4 +1,4 @@
-// arbiter-replay [--answers] [--strict] [TRACE...]
+// arbiter-replay [--answers | --pin] [--strict] [TRACE...]
 //
 // Replays each trace through the old C arbiter, and prints a verdict for it.
 import cli
@@ -9,7 +9,7 @@ import ./judge
 import ./recorded
 import ./replay { Incomplete, Replay }
 import ./report
-import ./trace
+import ./trace { Entry }
 
 // No answer gets round the checks.
 claim never uses Arbiter except [judge.ask]
@@ -19,7 +19,10 @@ data Options {
   traces: List<cli.File>,  // standard input if there are none
   answers: Bool,  // print the arbiter's answer at each step
   strict: Bool,  // refuse a trace unless it has steps, a recorded answer for each, and an end line
+  pin: Bool,  // print one trace with the arbiter's answers, and its verdict on standard error
 }
+  where not (pin and answers), "--pin can't be used with --answers",
+    not pin or traces.size <= 1, "--pin takes just one trace"
 
 Options is cli.Cli { traces as "TRACE" }
 
@@ -34,6 +37,13 @@ fn complain(message: Str) -> Outcome {
   Log.line("arbiter-replay: {system.unquoted_line(message)}")
   :not_checked
 }
+
+// A pin has standard output to itself.
+fn print_verdict(text: Str, options: Options) {
+  if options.pin { io.print_error(text) } else { Console.print(text) }
+}
+
+fn pin(entry: Entry) { Console.print(trace.line_text(entry)) }
 
 // Stops at the trace's first wrong answer, bad line, missing answer or step that can't be checked.
 fn check_trace(file: cli.File?, options: Options) -> Outcome {
@@ -59,19 +69,30 @@ fn check_trace(file: cli.File?, options: Options) -> Outcome {
       if options.answers {
         Console.print("step {step.number}: {report.answer_text(step.answer)}")
       }
+
+      if options.pin {
+        pin(:step(step.event))
+        pin(:answer(step.answer))
+      }
     })
 
     replay.finish()
   } catch e {
     return match e {
       judge.WrongAnswer(wrong) => {
-        Console.print("{name}:{replay.lines}: the arbiter was wrong at step {replay.steps}")
-        Console.print(report.evidence(wrong))
+        print_verdict(
+          "{name}:{replay.lines}: the arbiter was wrong at step {replay.steps}",
+          options,
+        )
+        print_verdict(report.evidence(wrong), options)
         :wrong
       }
       recorded.WrongAnswer(wrong) => {
-        Console.print("{name}:{replay.lines}: the recorded answer was wrong at step {replay.steps}")
-        Console.print(report.recorded_evidence(wrong))
+        print_verdict(
+          "{name}:{replay.lines}: the recorded answer was wrong at step {replay.steps}",
+          options,
+        )
+        print_verdict(report.recorded_evidence(wrong), options)
         :wrong
       }
       judge.NotChecked(_) => complain(
@@ -87,7 +108,8 @@ fn check_trace(file: cli.File?, options: Options) -> Outcome {
     }
   }
 
-  Console.print("{name}: {report.summary(replay)}")
+  if options.pin { pin(:end) }
+  print_verdict("{name}: {report.summary(replay)}", options)
   :all_right
 }
 

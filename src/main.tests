@@ -397,6 +397,85 @@ test "a log that's cut short anywhere doesn't pass --strict" with scenarios {
   }
 }
 
+test "--pin writes each step plainly, with the arbiter's answer and none of the input's"
+    with scenarios {
+  input =
+    "# boot\r\npriority  007 +03\r\n\r\nenable\t7\r\nraise 7 # uart\r\nanswer 7\r\nanswer 7\r\n"
+      + "running -02\r\nrunning 3\r\n"
+
+  with_old_arbiter(() => {
+    expect run_command("--pin", input: input) == CommandResult {
+      stdout: "priority 7 3\nanswer none\nenable 7\nanswer none\nraise 7\nanswer 7\n"
+        + "running -2\nanswer 7\nrunning 3\nanswer none\nend\n",
+      stderr: "stdin: 5 steps, 2 recorded answers, no wrong answers\n",
+    }
+
+    expect run_command("--pin", input: "")
+      == CommandResult { stdout: "end\n", stderr: "stdin: 0 steps, no wrong answers\n" }
+  })
+}
+
+test "a wrong recorded answer leaves a pin unfinished" with scenarios {
+  log = "running -1\nenable 9\nraise 9\nanswer none\nclear 9\nend\n"
+  expect replay_files("--pin t", [("t", log)]) == CommandResult {
+    exit_code: 1,
+    stdout: "running -1\nanswer none\nenable 9\nanswer none\nraise 9\nanswer 9\n",
+    stderr: """
+      t:4: the recorded answer was wrong at step 3
+      pending           0x00000000000000000000000000000200
+      enabled           0x00000000000000000000000000000200
+      running priority  -1
+      requested         vector 9 at priority 0
+      right answer      vector 9
+      recorded answer   none
+      why               a vector is eligible
+
+      """,
+  }
+}
+
+test "the step where the arbiter is wrong isn't pinned" with scenarios {
+  with_buggy_arbiter(() => {
+    expect run_command("--pin tie") == CommandResult {
+      exit_code: 1,
+      stdout: "priority 3 1\nanswer none\nenable 3\nanswer none\nraise 3\nanswer 3\n"
+        + "priority 70 1\nanswer 3\nenable 70\nanswer 3\n",
+      stderr: tie_report,
+    }
+  })
+}
+
+test "a trace that's rejected or incomplete is pinned with no end" with scenarios {
+  (options, text, complaint) = each(
+    ("--pin", "raise 1\nraise 128", "t:2: the vector number is past 127"),
+    (
+      "--pin",
+      "raise 1\nend\nraise 2",
+      "t:3: only blank lines and comments may follow the end line",
+    ),
+    ("--pin --strict", "raise 1\nraise 2\nend", "t:1: step 1 has no recorded answer"),
+    ("--pin --strict", "raise 1\nanswer none", "t: the trace has no end line"),
+  )
+
+  expect replay_files("{options} t", [("t", text)]) == CommandResult {
+    exit_code: 2,
+    stdout: "raise 1\nanswer none\n",
+    stderr: "arbiter-replay: {complaint}\n",
+  }
+}
+
+test "--pin is refused with --answers or several traces" with scenarios {
+  (command, complaint) = each(
+    ("--pin a b", "--pin takes just one trace"),
+    ("a a --pin", "--pin takes just one trace"),
+    ("--pin --answers a", "--pin can't be used with --answers"),
+    ("--answers --pin", "--pin can't be used with --answers"),
+  )
+
+  expect replay_files(command, [("a", "raise 1\n"), ("b", "raise 2\n")])
+    == CommandResult { exit_code: 2, stderr: "arbiter-replay: {complaint} (see --help)\n" }
+}
+
 // Generated traces use a few vectors, at the edges of each half of a mask, so that they compete.
 table Device | vector: Int {
   first      | 0

@@ -8,7 +8,7 @@ import ./trace { Entry }
 import ./trace_format { has_vector_past_127, hides_a_line, is_blank, spells }
 
 // A step is a line that has an event. Steps and lines both count from 1.
-pub data Step { number: Size, answer: Vector? }
+pub data Step { number: Size, event: Event, answer: Vector? }
 
 // Why a strict replay gives no verdict. `line` is that of the step.
 pub type Incomplete = unanswered(step: Size, line: Size) | no_end | no_steps
@@ -54,7 +54,9 @@ pub fn Replay.feed(edit self, line: [u8]) -> Step? {
     if spells(line, :step(event)) and not old @has_ended and not owes_answer(old self) {
       @state == applied(old @state, event)
         and @steps == old @steps + 1
-        and (fails judge.WrongAnswer or fails judge.NotChecked or (succeeds and result is not none))
+        and (fails judge.WrongAnswer
+          or fails judge.NotChecked
+          or (succeeds and result is some(step) and step.event == event))
     }
   }
 
@@ -145,7 +147,7 @@ fn Replay.take_step(edit self, event: Event) -> Step {
   @steps += 1
   @unanswered_line = @lines
   @state.apply(event)
-  Step { number: @steps, answer: judge.ask(@state) }
+  Step { number: @steps, event, answer: judge.ask(@state) }
 }
 
 fn Replay.require_answer(self) {

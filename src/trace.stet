@@ -1,4 +1,4 @@
-// Reads the lines of a trace, such as "raise 5" and "priority 5 3".
+// Reads and writes the lines of a trace, such as "raise 5" and "priority 5 3".
 must not panic
 
 import ./registers { Event, Vector }
@@ -80,3 +80,18 @@ fn parse_vector(word: [u8]) -> Vector {
 }
 
 fn parse_priority(word: [u8]) -> Int { word.to_int() else fail BadLine.not_a_priority }
+
+// The plainest way to write an entry, without its line end.
+pub fn line_text(entry: Entry) -> Text {
+  match entry {
+    :step(:raise(vector)) => "raise {vector}"
+    :step(:clear(vector)) => "clear {vector}"
+    :step(:enable(vector)) => "enable {vector}"
+    :step(:disable(vector)) => "disable {vector}"
+    :step(:priority(vector, priority)) => "priority {vector} {priority}"
+    :step(:running(priority)) => "running {priority}"
+    :answer(some(vector)) => "answer {vector}"
+    :answer(none) => "answer none"
+    :end => "end"
+  }
+}

@@ -76,3 +76,19 @@ test "an unknown event, or one with too few or too many numbers, is rejected" {
     each("take 5", "RAISE 5", "5", "raise", "raise 5 6", "priority 5", "running", "running 1 2")
   expect parse_line(line) fails BadLine.unknown_event
 }
+
+test "a line that's written reads back" (entry: Entry) {
+  expect parse_line(line_text(entry)) == entry
+}
+
+test "a line is written in its plainest form" {
+  (given, plain) = each(
+    ("clear\t000", "clear 0"),
+    (" disable  0127 # off", "disable 127"),
+    ("priority 01 +1000000", "priority 1 1000000"),
+    ("running -0", "running 0"),
+    ("running -09223372036854775808", "running -9223372036854775808"),
+  )
+
+  expect parse_line(given).map(entry => line_text(entry)) == plain
+}
