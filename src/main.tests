@@ -4,7 +4,7 @@ import tasks
 import u128 { U128 }
 import server/scenarios { CommandResult, run_command }
 import ./arbiter { Arbiter }
-import ./helpers { Glitch, TiesGoHigh, model_pick }
+import ./helpers { Glitch, TiesGoHigh, model_pick, model_reason }
 import ./registers { Registers }
 
 // Vectors 3 and 70 tie at line 8, which is step 6, and still do at the next step.
@@ -508,8 +508,8 @@ fn Line.apply_to_model(self, edit model: Registers) {
   }
 }
 
-test "a generated trace gets the model's answers" (drawn: List<Line>) with scenarios {
-  // Every device starts out eligible, so that even a short trace has something to arbitrate.
+// Every device starts out eligible, so that even a short trace has something to arbitrate.
+fn opening_lines() -> List<Line> {
   var lines = List<Line>()
   for device in Device.all {
     for action in [Action.priority, :enable, :raise] {
@@ -517,8 +517,11 @@ test "a generated trace gets the model's answers" (drawn: List<Line>) with scena
     }
   }
 
-  lines.extend(drawn)
+  lines
+}
 
+test "a generated trace gets the model's answers" (drawn: List<Line>) with scenarios {
+  lines = opening_lines() + drawn
   var model = Registers {}, expected = ""
   for index, line in lines {
     line.apply_to_model(edit model)
@@ -531,5 +534,137 @@ test "a generated trace gets the model's answers" (drawn: List<Line>) with scena
   input = lines.map(line => line.text()).join("\n")
   with_old_arbiter(() => {
     expect run_command("--answers", input: input) == CommandResult { stdout: expected }
+  })
+}
+
+fn answer_line(answer: Int?) -> Text {
+  if answer is some(vector) { "answer {vector}" } else { "answer none" }
+}
+
+test "a generated trace's pin passes --strict, and pins to itself" (drawn: List<Line>)
+    with scenarios {
+  lines = opening_lines() + drawn
+  var model = Registers {}, pinned = ""
+  for line in lines {
+    line.apply_to_model(edit model)
+    pinned.add("{line.text()}\n{answer_line(model_pick(model))}\n")
+  }
+
+  pinned.add("end\n")
+
+  input = lines.map(line => line.text()).join("\n")
+  verdict = "stdin: {lines.size} steps, {lines.size} recorded answers, no wrong answers\n"
+  with_old_arbiter(() => {
+    expect run_command("--pin", input: input).stdout == pinned
+    expect run_command("--strict", input: pinned) == CommandResult { stdout: verdict }
+    expect run_command("--pin --strict", input: pinned)
+      == CommandResult { stdout: pinned, stderr: verdict }
+  })
+}
+
+// A part of a generated log.
+type Piece = answered_step(Line) | step(Line) | right_answer | answer(Device?) | comment | end
+
+// A plain replay of a log under --pin, written from README.md. It writes the log as it goes.
+type LogModel {
+  is_strict: Bool,
+  registers: Registers = Registers {},
+  lines: List<Text> = [],
+  step_lines: List<Int> = [],
+  answered_steps: List<Int> = [],
+  has_ended: Bool = false,
+  pinned: Text = "",
+  why: Text? = none,
+}
+
+// The exit code, and the first line on standard error.
+data Verdict { exit_code: u8, line: Text }
+
+fn refusal(message: Str) -> Verdict { Verdict { exit_code: 2, line: "arbiter-replay: {message}" } }
+
+fn LogModel.read(edit self, take line: Text) {
+  @lines.push(line)
+  if @has_ended {
+    fail refusal("stdin:{@lines.size}: only blank lines and comments may follow the end line")
+  }
+}
+
+fn LogModel.need_answers(self) {
+  for index, line in @step_lines {
+    if @is_strict and not @answered_steps.has(index + 1) {
+      fail refusal("stdin:{line}: step {index + 1} has no recorded answer")
+    }
+  }
+}
+
+fn LogModel.step(edit self, line: Line) {
+  @read(line.text())
+  @need_answers()
+  line.apply_to_model(edit @registers)
+  @step_lines.push(@lines.size)
+  @pinned.add("{line.text()}\n{answer_line(model_pick(@registers))}\n")
+}
+
+fn LogModel.answer(edit self, answer: Int?) {
+  @read(answer_line(answer))
+  @answered_steps.push(@step_lines.size)
+  @why = model_reason(@registers, answer)
+  if @why is not none {
+    line = "stdin:{@lines.size}: the recorded answer was wrong at step {@step_lines.size}"
+    fail Verdict { exit_code: 1, line }
+  }
+}
+
+fn LogModel.replay(edit self, pieces: [Piece]) -> Verdict {
+  for piece in pieces {
+    match piece {
+      :answered_step(line) => {
+        @step(line)
+        @answer(model_pick(@registers))
+      }
+      :step(line) => @step(line)
+      :right_answer => @answer(model_pick(@registers))
+      :answer(device) => @answer(device?.vector)
+      :comment => @lines.push("# answer 1")
+      :end => {
+        @read("end")
+        @need_answers()
+        @has_ended = true
+      }
+    }
+  }
+
+  @need_answers()
+  if @is_strict and not @has_ended { fail refusal("stdin: the trace has no end line") }
+  if @is_strict and @step_lines.is_empty() { fail refusal("stdin: the trace has no steps") }
+
+  @pinned.add("end\n")
+  var counts: List<Text> = [@step_lines.size.with_noun("step", "steps")]
+  if not @answered_steps.is_empty() {
+    counts.push(@answered_steps.size.with_noun("recorded answer", "recorded answers"))
+  }
+
+  Verdict { exit_code: 0, line: "stdin: {counts.join(", ")}, no wrong answers" }
+}
+
+test "a generated log gets the model's verdict and pin" (
+  drawn: List<Piece>,
+  has_opening: Bool,
+  is_strict: Bool,
+) with scenarios {
+  opening = if has_opening { opening_lines().map(line => Piece.answered_step(line)) } else { [] }
+  var model = LogModel { is_strict }
+  verdict = model.replay(opening + drawn) catch early { early }
+
+  with_old_arbiter(() => {
+    outcome =
+      run_command(if is_strict { "--pin --strict" } else { "--pin" }, input: model.lines.join("\n"))
+    expect outcome.exit_code == verdict.exit_code and outcome.stdout == model.pinned
+    if model.why is some(why) {
+      expect outcome.stderr.starts_with("{verdict.line}\n")
+      expect outcome.stderr.ends_with("\nwhy               {why}\n")
+    } else {
+      expect outcome.stderr == "{verdict.line}\n"
+    }
   })
 }

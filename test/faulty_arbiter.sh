@@ -83,6 +83,16 @@ expect_caught 6 none         # FORGE_PENDING
 expect_caught 7 none         # FORGE_RUNNING_PRIORITY
 expect_passes 8              # SCRIBBLE_AFTER_PICKING, which mustn't reach the next step
 
+# A pin stops before the step where the C crashes or answers wrongly, and has no end.
+for fault in 1 4; do
+  write_trace $fault 70
+  code=0
+  timeout 30 tmp/main --pin faulty < /dev/null > out 2> err || code=$?
+  test $code = 1
+  grep -q '^faulty:8: the arbiter was wrong at step 8$' err
+  head -n 7 faulty | awk '{ print; print (NR < 3 ? "answer none" : "answer 3") }' | diff - out
+done
+
 # DAWDLE. A call outlasts the time limit, but the replay is suspended for most of it, as by Ctrl-Z.
 # That time isn't the arbiter's.
 echo 'priority 126 11' > faulty

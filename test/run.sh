@@ -66,3 +66,18 @@ awk 'BEGIN {
 }' > long
 expect_exit 0 "$PROGRAM" long
 echo 'long: 300,000 steps, no wrong answers' | diff - out
+
+# Its pin passes --strict, and pins to the same bytes.
+expect_exit 0 "$PROGRAM" --pin long
+mv out pinned
+grep -v '^answer\|^end$' pinned | cmp - long
+expect_exit 0 "$PROGRAM" --pin --strict pinned
+cmp out pinned
+
+# A development build adds a note of its own here, that the guards are slow on so long a trace.
+grep -v '^note: Testing a .guarded claim' err > verdict
+echo 'pinned: 300,000 steps, 300,000 recorded answers, no wrong answers' | diff - verdict
+
+# A wrong recorded answer prints no call stack.
+echo 'answer 0' | expect_exit 1 "$PROGRAM"
+test ! -s err
