@@ -45,6 +45,15 @@ fn print_verdict(text: Str, options: Options) {
 
 fn pin(entry: Entry) { Console.print(trace.line_text(entry)) }
 
+// Whether a line was rejected, a step couldn't be checked or a trace was incomplete.
+spec fn gave_no_verdict() -> Bool {
+  trace.parse_line failed
+    or Replay.feed failed trace.BadLine(_)
+    or judge.ask failed judge.NotChecked(_)
+    or Replay.feed failed Incomplete(_)
+    or Replay.finish failed
+}
+
 // Stops at the trace's first wrong answer, bad line, missing answer or step that can't be checked.
 fn check_trace(file: cli.File?, options: Options) -> Outcome {
   // No line is replayed after one that fails, and the verdict says how it failed.
@@ -52,6 +61,15 @@ fn check_trace(file: cli.File?, options: Options) -> Outcome {
   claim if result is :all_right { Replay.feed never failed }
   claim (result is :wrong)
     == (Replay.feed failed judge.WrongAnswer(_) or Replay.feed failed recorded.WrongAnswer(_))
+  claim if result is :all_right {
+    judge.ask never failed and recorded.check never failed and trace.parse_line never failed
+  }
+
+  claim if result is :wrong {
+    judge.ask failed judge.WrongAnswer(_) or recorded.check failed
+  }
+
+  claim if gave_no_verdict() { result is :not_checked }
 
   // A trace passes just when it was read to its end, and wasn't found incomplete there.
   claim io.reader_or_stdin called
@@ -119,12 +137,10 @@ fn main() -> u8 {
     judge.ask never failed and recorded.check never failed and trace.parse_line never failed
   }
 
-  claim if trace.parse_line failed { result == 2 }
+  claim if gave_no_verdict() { result == 2 }
   claim if result == 1 {
     judge.ask failed judge.WrongAnswer(_) or recorded.check failed
   }
-
-  claim if judge.ask failed judge.NotChecked(_) { result == 2 }
 
   // Nor is a trace that couldn't be read.
   claim if result == 0 {
@@ -145,7 +161,7 @@ fn main() -> u8 {
   for index, file in options.traces {
     invariant every earlier in 0..index { check_trace(options.traces[earlier], _) called }
     invariant worst <= 2
-    invariant if trace.parse_line failed or judge.ask failed judge.NotChecked(_) { worst == 2 }
+    invariant if gave_no_verdict() { worst == 2 }
 
     worst = max(worst, check_trace(file, options).exit_code)
   }
