@@ -75,6 +75,11 @@ fn check_trace(file: cli.File?, options: Options) -> Outcome {
   claim io.reader_or_stdin called
   claim (result is :all_right) == (io.Reader.each_line returned _ and Replay.finish returned _)
 
+  // With --strict, a trace passes only if it has steps, an answer for each, and its end.
+  claim if options.strict and result is :all_right {
+    any Replay.finish(finished) returned _ { finished.is_complete() }
+  }
+
   name = system.unquoted_line(if file is some(named) { named.text() } else { "stdin" })
   var replay = Replay.new(options.strict)
   {
@@ -145,6 +150,13 @@ fn main() -> u8 {
   // Nor is a trace that couldn't be read.
   claim if result == 0 {
     every check_trace(_, _) returned outcome { outcome is :all_right }
+  }
+
+  // Each trace is held to the options that were given.
+  claim before check_trace(_, used) {
+    any cli.read<Options>(_) returned given {
+      used.strict == given.strict and used.pin == given.pin
+    }
   }
 
   // No trace is left out, whatever became of the others.

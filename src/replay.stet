@@ -22,6 +22,18 @@ pub type Replay {
   pub readonly recorded_answers: Size = 0,
   unanswered_line: Size? = none,  // the latest step's line, until it gets a recorded answer
   has_ended: Bool = false,
+
+  // The step that each recorded answer so far belongs to.
+  answered: ProofOnly<List<Size>> = proof_only([]),
+}
+  // A strict replay never moves on from a step that has no recorded answer.
+  claim if @is_strict {
+    every step in 1..@steps { @answered.has(step) }
+  }
+  claim if @steps > 0 and @unanswered_line is none { @answered.has(@steps) }
+
+pub spec fn Replay.is_complete(self) -> Bool {
+  @steps > 0 and @has_ended and every step in 1..=@steps { @answered.has(step) }
 }
 
 pub fn Replay.new(is_strict: Bool = false) -> Replay { Replay { is_strict } }
@@ -68,12 +80,19 @@ pub fn Replay.feed(edit self, line: [u8]) -> Step? {
         and @steps == old @steps
         and Arbiter.pick never called
         and if answer == judge.right_answer(@state) {
-          succeeds and result is none and @recorded_answers == old @recorded_answers + 1
+          succeeds
+            and result is none
+            and @recorded_answers == old @recorded_answers + 1
+            and not owes_answer(self)
         } else {
           fails recorded.WrongAnswer(wrong) and wrong.state == @state and wrong.answer == answer
         }
     }
   }
+
+  // A step is only counted as answered for a line that records the right answer to it.
+  claim @answered == old @answered
+    or (spells(line, :answer(judge.right_answer(@state))) and @answered == old @answered + [@steps])
 
   // Only `end` closes a trace, and it isn't a step.
   claim @has_ended == (old @has_ended or (spells(line, :end) and not owes_answer(old self)))
@@ -136,6 +155,7 @@ pub fn Replay.feed(edit self, line: [u8]) -> Step? {
       recorded.check(@state, answer)
       @recorded_answers += 1
       @unanswered_line = none
+      @answered = proof_only(@answered + [@steps])
     }
     :end => @has_ended = true
   }
@@ -144,6 +164,8 @@ pub fn Replay.feed(edit self, line: [u8]) -> Step? {
 }
 
 fn Replay.take_step(edit self, event: Event) -> Step {
+  proved require not owes_answer(self)
+
   @steps += 1
   @unanswered_line = @lines
   @state.apply(event)
@@ -157,6 +179,7 @@ fn Replay.require_answer(self) {
 // Call this when the input has run out. Fails with an Incomplete.
 pub fn Replay.finish(self) {
   claim succeeds == (not @is_strict or (not owes_answer(self) and @has_ended and @steps > 0))
+  claim if @is_strict and succeeds { @is_complete() }
 
   if not @is_strict { return }
 
