@@ -80,6 +80,18 @@ fn check_trace(file: cli.File?, options: Options) -> Outcome {
     any Replay.finish(finished) returned _ { finished.is_complete() }
   }
 
+  // Only a step that has just passed is pinned, with the answer that was checked. The end is pinned
+  // just when the whole trace has passed.
+  claim before pin(entry) {
+    options.pin and Replay.feed never failed and match entry {
+      :step(event) => last Replay.feed returned some(step) and step.event == event
+      :answer(answer) => last Replay.feed returned some(step) and step.answer == answer
+      :end => Replay.finish returned _
+    }
+  }
+
+  claim (pin(:end) called) == (options.pin and result is :all_right)
+
   name = system.unquoted_line(if file is some(named) { named.text() } else { "stdin" })
   var replay = Replay.new(options.strict)
   {
@@ -87,6 +99,16 @@ fn check_trace(file: cli.File?, options: Options) -> Outcome {
       // Each line that's read is replayed once, as it is.
       claim Replay.feed.calls.size == 1
       claim before Replay.feed(_, fed) { fed == line }
+
+      // No step is left out of a pin, and its answer comes after it.
+      claim after Replay.feed(_, _) returned some(step) {
+        if options.pin {
+          pin(:step(step.event)) called and pin(:answer(step.answer)) called
+        }
+      }
+
+      claim pin.calls.size <= 2
+      claim before pin(entry) { entry is :step(_) or pin called }
 
       step = replay.feed(line) else return
       if options.answers {

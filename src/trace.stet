@@ -83,6 +83,9 @@ fn parse_priority(word: [u8]) -> Int { word.to_int() else fail BadLine.not_a_pri
 
 // The plainest way to write an entry, without its line end.
 pub fn line_text(entry: Entry) -> Text {
+  // So parse_line reads it back as the same entry.
+  claim spells(result, entry)
+
   match entry {
     :step(:raise(vector)) => "raise {vector}"
     :step(:clear(vector)) => "clear {vector}"
