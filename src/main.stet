@@ -80,6 +80,11 @@ fn check_trace(file: cli.File?, options: Options) -> Outcome {
     any Replay.finish(finished) returned _ { finished.is_complete() }
   }
 
+  // Without it, no trace is refused as incomplete.
+  claim if not options.strict {
+    Replay.feed never failed Incomplete(_) and Replay.finish never failed
+  }
+
   // Only a step that has just passed is pinned, with the answer that was checked. The end is pinned
   // just when the whole trace has passed.
   claim before pin(entry) {

@@ -264,7 +264,8 @@ test "each other reason is reported, and each trace starts afresh" with scenario
     ("c", "priority 1 4\nenable 1\nraise 1\nrunning 4\nanswer 1\n"),
     (
       "d",
-      "running -1\nenable 0\nenable 1\nenable 64\nraise 0\nraise 1\nraise 64\npriority 64 1\nanswer 1\n",
+      "running -1\nenable 0\nenable 1\nenable 64\nraise 0\nraise 1\nraise 64\n"
+        + "priority 64 1\nanswer 1\n",
     ),
     ("e", "running -1\nenable 0\nraise 0\nanswer 0\nanswer none\n"),
     ("f", "raise 0\nanswer none\n"),

@@ -100,6 +100,14 @@ pub fn Replay.feed(edit self, line: [u8]) -> Step? {
     succeeds and result is none
   }
 
+  // Only a step makes an answer owed, and it's owed for that step's line.
+  claim @is_strict == old @is_strict
+  claim if @steps > old @steps {
+    @unanswered_line == @lines
+  } else {
+    @unanswered_line is none or @unanswered_line == old @unanswered_line
+  }
+
   // While an answer is owed, a step or the end is refused, and nothing of it is replayed.
   claim every entry: Entry {
     if spells(line, entry)
