@@ -200,6 +200,8 @@ fn main() -> u8 {
   for index, file in options.traces {
     invariant every earlier in 0..index { check_trace(options.traces[earlier], _) called }
     invariant worst <= 2
+
+    // The prover can find this by itself, but it says why a later trace never lowers the code.
     invariant if gave_no_verdict() { worst == 2 }
 
     worst = max(worst, check_trace(file, options).exit_code)
