@@ -1,9 +1,9 @@
 # Notes
 
 ## Open questions about the spec
-- **With `--strict`, is a trace that's both wrong and incomplete wrong, or incomplete?** Here it's
-  whichever the replay reaches first, since a trace ends at its first failure. So a log that's cut
-  in the middle of `answer 127` has the wrong answer 12, and exits with 1.
+- **What does a run that goes past vector 127 mean, such as `raise 126+:3`?** The ticket sets no upper
+  limit on N. Here the line names vector 128, so by rule 5 it's rejected whole. It isn't wrapped or
+  cut short at 127, and changes no register.
 
 ## Rules that must always hold
 1. A vector that the arbiter returns is pending, enabled and strictly above the running priority.
@@ -13,13 +13,16 @@
 4. No wrong answer gets through a replay. The first one is reported, with its step and the masks
    that exposed it. The report shows the very answer that was wrong, since the arbiter is asked just
    once at each step.
-5. A trace line with a vector past 127 is rejected, and never wrapped onto another vector.
+5. A trace line with a vector past 127 is rejected, and never wrapped onto another vector. That
+   goes for every vector of a run.
 6. A trace line changes what it names, and nothing else.
 7. A recorded answer passes exactly when it's the right answer for the registers at its line. The
    first wrong one is reported, with a true reason.
 8. With `--strict`, a trace passes only if it has steps, an answer for each, and its `end`.
 9. A wrong answer is never pinned. A finished pin of one or more steps passes `--strict`, and
    pinning it again gives the same bytes.
+10. A line with a run is exactly one step, and changes every vector of the run.
+11. A run of one means the same as its vector alone, wherever a run is allowed. `answer` takes no run.
 
 ## Other rules
 - Taking a vector changes nothing. It stays pending, and the running priority stays as it is, until
@@ -35,9 +38,11 @@
   neither how its answer is judged nor the next step.
 - A line ends with LF or CR LF. One that has text after a CR is rejected, even in a comment.
 - A byte-order mark at the start of a trace is ignored. A number may have leading zeros. A priority
-  may have a sign, and a vector may not.
+  may have a sign, and a vector or a run's length may not.
 - A trace ends at its first wrong answer or bad line, and the rest of it isn't read. Later traces are
   still replayed.
+- With `--strict`, a trace that's both wrong and incomplete gets whichever failure the replay reaches
+  first. So a log that's cut in the middle of `answer 127` has the wrong answer 12, and exits with 1.
 - A bad line is neither a step nor an `end`. So with `--strict`, one that follows a step with no
   recorded answer gets its own complaint.
 - A pin gets its `end` once the whole input has passed, and not at the input's own `end`.
