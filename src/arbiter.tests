@@ -1,6 +1,7 @@
 // These tests call the real C code.
 import u128 { U128 }
 import ./helpers { after, crowded, model_pick, request }
+import ./registers { alone }
 
 fn pick(state: Registers) -> Int? {
   :ok(answer) = Arbiter.pick(state) else panic("the arbiter gave no answer")
@@ -13,8 +14,8 @@ test "each vector is picked only while it's pending, enabled and above the runni
   for vector in 0..128 {
     ready = request(vector, 2) + [:running(1)]
     expect pick(after(ready)) == vector
-    expect pick(after(ready + [:clear(vector)])) is none
-    expect pick(after(ready + [:disable(vector)])) is none
+    expect pick(after(ready + [:clear(alone(vector))])) is none
+    expect pick(after(ready + [:disable(alone(vector))])) is none
     expect pick(after(ready + [:running(2)])) is none
   }
 }

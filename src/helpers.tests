@@ -1,7 +1,7 @@
 import random
 import u128 { U128 }
 import ./arbiter { Arbiter }
-import ./registers { Event, Registers, Vector }
+import ./registers { Event, Registers, Vector, alone }
 
 // The registers after these events, starting from reset.
 pub fn after(events: [Event]) -> Registers {
@@ -12,7 +12,7 @@ pub fn after(events: [Event]) -> Registers {
 
 // The events that make a vector pending and enabled, at this priority.
 pub fn request(vector: Vector, priority: Int) -> List<Event> {
-  [:priority(vector, priority), :enable(vector), :raise(vector)]
+  [:priority(alone(vector), priority), :enable(alone(vector)), :raise(alone(vector))]
 }
 
 // Priorities that are drawn from all of Int seldom tie, so these come from a few levels.

@@ -2,6 +2,7 @@ import sim
 import tasks
 import u128 { U128 }
 import ./helpers { after, crowded, model_pick, request }
+import ./registers { alone }
 
 // Gives the same answer whatever it's asked.
 type Stuck { answer: Int? }
@@ -57,10 +58,10 @@ test "each way of being wrong is caught" {
   state = after(
     // not pending
     request(10, 9)
-      + [:clear(10)]
+      + [:clear(alone(10))]
       // not enabled
       + request(20, 9)
-      + [:disable(20)]
+      + [:disable(alone(20))]
       + request(30, 2)  // only at the running priority
       + request(40, 3)  // outranked
       // tied

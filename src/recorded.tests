@@ -1,10 +1,11 @@
 import u128 { U128 }
 import ./helpers { after, crowded, model_pick, model_reason, request }
+import ./registers { alone }
 
 test "a wrong answer gets the first fault that applies" {
   state = after(
     request(20, 2)
-      + [:disable(20)]
+      + [:disable(alone(20))]
       + request(30, 2)
       + request(40, 3)
       + request(41, 3)

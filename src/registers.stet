@@ -17,12 +17,19 @@ pub data Registers {
   running_priority: Int = 0,
 }
 
+// `size` vectors in a row, starting at `first`. A vector alone is a run of one.
+pub data Run { first: Vector, size: Size } where 1 <= size <= vector_count - first
+
+pub fn alone(vector: Vector) -> Run { Run { first: vector, size: 1 } }
+
+spec fn Run.has(self, vector: Vector) -> Bool { @first <= vector < @first + @size }
+
 pub type Event =
-  | raise(Vector)
-  | clear(Vector)
-  | enable(Vector)
-  | disable(Vector)
-  | priority(Vector, Int)
+  | raise(Run)
+  | clear(Run)
+  | enable(Run)
+  | disable(Run)
+  | priority(Run, Int)
   | running(Int)
 
 fn has_bit(mask: U128, vector: Vector) -> Bool {
@@ -37,13 +44,13 @@ fn has_bit(mask: U128, vector: Vector) -> Bool {
   (mask.shr(vector).low & 1) == 1
 }
 
-fn with_bit(mask: U128, vector: Vector, is_set: Bool) -> U128 {
-  claim every other: Vector {
-    has_bit(result, other) == if other == vector { is_set } else { has_bit(mask, other) }
+fn with_bits(mask: U128, run: Run, is_set: Bool) -> U128 {
+  claim every vector: Vector {
+    has_bit(result, vector) == if run.has(vector) { is_set } else { has_bit(mask, vector) }
   }
 
-  bit = U128 { low: 1 }.shl(vector)
-  if is_set { mask.bit_or(bit) } else { mask.bit_and(bit.bit_not()) }
+  bits = u128.max_value.shr(vector_count - run.size).shl(run.first)
+  if is_set { mask.bit_or(bits) } else { mask.bit_and(bits.bit_not()) }
 }
 
 pub fn Registers.is_pending(self, vector: Vector) -> Bool { has_bit(@pending, vector) }
@@ -61,20 +68,26 @@ pub fn Registers.is_eligible(self, vector: Vector) -> Bool {
 }
 
 pub fn Registers.apply(edit self, event: Event) {
-  // An event changes what it names, and nothing else.
+  // An event changes every vector of the run that it names, and nothing else.
   claim every vector: Vector {
-    @is_pending(vector)
-      == (event == :raise(vector) or ((old self).is_pending(vector) and event != :clear(vector)))
+    @is_pending(vector) == match event {
+      :raise(run) if run.has(vector) => true
+      :clear(run) if run.has(vector) => false
+      else => (old self).is_pending(vector)
+    }
   }
 
   claim every vector: Vector {
-    @is_enabled(vector)
-      == (event == :enable(vector) or ((old self).is_enabled(vector) and event != :disable(vector)))
+    @is_enabled(vector) == match event {
+      :enable(run) if run.has(vector) => true
+      :disable(run) if run.has(vector) => false
+      else => (old self).is_enabled(vector)
+    }
   }
 
   claim every vector: Vector {
     @priorities[vector]
-      == if event is :priority(named, priority) and named == vector {
+      == if event is :priority(run, priority) and run.has(vector) {
         priority
       } else {
         (old @priorities)[vector]
@@ -85,11 +98,11 @@ pub fn Registers.apply(edit self, event: Event) {
     == if event is :running(priority) { priority } else { old @running_priority }
 
   match event {
-    :raise(vector) => @pending = with_bit(@pending, vector, true)
-    :clear(vector) => @pending = with_bit(@pending, vector, false)
-    :enable(vector) => @enabled = with_bit(@enabled, vector, true)
-    :disable(vector) => @enabled = with_bit(@enabled, vector, false)
-    :priority(vector, priority) => @priorities[vector] = priority
+    :raise(run) => @pending = with_bits(@pending, run, true)
+    :clear(run) => @pending = with_bits(@pending, run, false)
+    :enable(run) => @enabled = with_bits(@enabled, run, true)
+    :disable(run) => @enabled = with_bits(@enabled, run, false)
+    :priority(run, priority) => @priorities[run.first..run.first + run.size].fill(priority)
     :running(priority) => @running_priority = priority
   }
 }

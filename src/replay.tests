@@ -1,6 +1,7 @@
 import sim
 import ./arbiter { Arbiter }
 import ./helpers { Glitch, TiesGoHigh, after, request }
+import ./registers { alone }
 
 fn Replay.answers(edit self, lines: [Str]) -> List<Vector?> {
   var answers = List<Vector?>()
@@ -42,7 +43,7 @@ test "only blank lines and comments may follow the end" {
   expect replay.feed(
     each("raise 2", "answer none", "answer 2", "end")
   ) fails trace.BadLine.after_end
-  expect replay.state == after([:raise(1)])
+  expect replay.state == after([:raise(alone(1))])
   expect replay.steps == 1 and replay.recorded_answers == 0 and Arbiter.pick.calls.size == 1
 }
 

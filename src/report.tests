@@ -1,7 +1,9 @@
 import ./helpers { after, model_pick, request }
+import ./registers { alone }
 
 test "the evidence has both masks, and the priority of each vector that's in both" {
-  state = after(request(4, 2) + request(127, 3) + [:raise(0), :enable(64), :running(2)])
+  state =
+    after(request(4, 2) + request(127, 3) + [:raise(alone(0)), :enable(alone(64)), :running(2)])
   expect evidence(WrongAnswer { state, reply: :answered(255) }) == """
     pending           0x80000000000000000000000000000011
     enabled           0x80000000000000010000000000000010

@@ -1,6 +1,6 @@
 // What a trace line means, as README.md gives it. This is only for claims, and shares no code with
 // the reader in trace.stet.
-import ./registers { Event }
+import ./registers { Event, Run }
 import ./trace { Entry }
 
 // The words before any comment.
@@ -11,8 +11,26 @@ spec fn is_decimal(word: [u8]) -> Bool {
 }
 
 // A spec's numbers have no limit, so nothing can wrap here.
-spec fn spells_vector(word: [u8], vector: Int) -> Bool {
-  is_decimal(word) and value_of_digits(word, 10) == vector
+spec fn spells_number(word: [u8], number: Int) -> Bool {
+  is_decimal(word) and value_of_digits(word, 10) == number
+}
+
+// Whether the word is V+:N, with its plus sign at `plus`.
+spec fn is_run_at(word: [u8], plus: Int) -> Bool {
+  0 <= plus <= word.size - 2
+    and is_decimal(word[..plus])
+    and word[plus] == '+'
+    and word[plus + 1] == ':'
+    and is_decimal(word[plus + 2..])
+}
+
+// V and V+:1 spell the same run.
+pub spec fn spells_run(word: [u8], run: Run) -> Bool {
+  (run.size == 1 and spells_number(word, run.first)) or any plus in 0..word.size {
+    is_run_at(word, plus)
+      and spells_number(word[..plus], run.first)
+      and spells_number(word[plus + 2..], run.size)
+  }
 }
 
 // Whether there's text after a CR, which many editors would show as a line of its own.
@@ -32,21 +50,20 @@ pub spec fn spells(line: [u8], entry: Entry) -> Bool {
     :step(event) => spells_event(words, event)
     :answer(answer) => words.size == 2
       and words[0] == "answer"
-      and if answer is some(vector) { spells_vector(words[1], vector) } else { words[1] == "none" }
+      and if answer is some(vector) { spells_number(words[1], vector) } else { words[1] == "none" }
     :end => words.size == 1 and words[0] == "end"
   }
 }
 
 spec fn spells_event(words: List<List<u8>>, event: Event) -> Bool {
   match event {
-    :raise(vector) => words.size == 2 and words[0] == "raise" and spells_vector(words[1], vector)
-    :clear(vector) => words.size == 2 and words[0] == "clear" and spells_vector(words[1], vector)
-    :enable(vector) => words.size == 2 and words[0] == "enable" and spells_vector(words[1], vector)
-    :disable(vector) =>
-      words.size == 2 and words[0] == "disable" and spells_vector(words[1], vector)
-    :priority(vector, priority) => words.size == 3
+    :raise(run) => words.size == 2 and words[0] == "raise" and spells_run(words[1], run)
+    :clear(run) => words.size == 2 and words[0] == "clear" and spells_run(words[1], run)
+    :enable(run) => words.size == 2 and words[0] == "enable" and spells_run(words[1], run)
+    :disable(run) => words.size == 2 and words[0] == "disable" and spells_run(words[1], run)
+    :priority(run, priority) => words.size == 3
       and words[0] == "priority"
-      and spells_vector(words[1], vector)
+      and spells_run(words[1], run)
       and parsed_int(words[2]) == priority
     :running(priority) =>
       words.size == 2 and words[0] == "running" and parsed_int(words[1]) == priority
