@@ -22,6 +22,20 @@ test "the arbiter is asked after each event" {
   expect Arbiter.pick.calls.size == 12
 }
 
+test "the arbiter is asked once for a run, after all of it has changed" {
+  var replay = Replay.new()
+  expect replay.answers(["priority 63+:2 1", "enable 63+:2", "raise 63+:2"]) == [none, none, 63]
+  expect replay.steps == 3 and Arbiter.pick.calls.size == 3
+  expect Arbiter.pick.calls[2].args.state == after(request(63, 1) + request(64, 1))
+}
+
+test "a run that goes past 127 changes none of its vectors" {
+  var replay = Replay.new()
+  expect replay.feed(each("raise 126+:3", "priority 0+:129 1")) fails trace.BadLine.run_too_long
+  expect replay.state == Registers {} and replay.steps == 0
+  expect Arbiter.pick never called
+}
+
 test "blank lines and comments are lines, but not steps" {
   var replay = Replay.new()
   expect replay.answers(["# boot", "raise 1", "", "raise 2"]) == [none, none]
