@@ -594,25 +594,44 @@ table Device | vector: Int {
 
 type Action = raise | clear | enable | disable | priority | running
 type Level = Int where -1 <= it <= 2
-data Line { action: Action, device: Device, level: Level }
 
-fn Line.text(self) -> Text {
+// A line names the vectors from one device to the other, or just its device if there's no other.
+data Line { action: Action, device: Device, other: Device? = none, level: Level }
+
+fn Line.vectors(self) -> (Int, Int) {
+  other = (@other else @device).vector
+  (min(@device.vector, other), max(@device.vector, other))
+}
+
+fn Line.naming(self, vectors: Str) -> Text {
   match @action {
-    :priority => "priority {@device.vector} {@level}"
+    :priority => "priority {vectors} {@level}"
     :running => "running {@level}"
-    :raise | :clear | :enable | :disable => "{@action.name} {@device.vector}"
+    :raise | :clear | :enable | :disable => "{@action.name} {vectors}"
   }
 }
 
+fn Line.text(self) -> Text {
+  (first, last) = @vectors()
+  @naming(if @other is none { "{first}" } else { "{first}+:{last - first + 1}" })
+}
+
+fn Line.pinned_text(self) -> Text {
+  if @other == @device { @naming("{@device.vector}") } else { @text() }
+}
+
 fn Line.apply_to_model(self, edit model: Registers) {
-  bit = U128 { low: 1 }.shl(@device.vector)
-  match @action {
-    :raise => model.pending = model.pending.bit_or(bit)
-    :clear => model.pending = model.pending.bit_and(bit.bit_not())
-    :enable => model.enabled = model.enabled.bit_or(bit)
-    :disable => model.enabled = model.enabled.bit_and(bit.bit_not())
-    :priority => model.priorities[@device.vector] = @level
-    :running => model.running_priority = @level
+  (first, last) = @vectors()
+  for vector in first..=last {
+    bit = U128 { low: 1 }.shl(vector)
+    match @action {
+      :raise => model.pending = model.pending.bit_or(bit)
+      :clear => model.pending = model.pending.bit_and(bit.bit_not())
+      :enable => model.enabled = model.enabled.bit_or(bit)
+      :disable => model.enabled = model.enabled.bit_and(bit.bit_not())
+      :priority => model.priorities[vector] = @level
+      :running => model.running_priority = @level
+    }
   }
 }
 
@@ -655,7 +674,7 @@ test "a generated trace's pin passes --strict, and pins to itself" (drawn: List<
   var model = Registers {}, pinned = ""
   for line in lines {
     line.apply_to_model(edit model)
-    pinned.add("{line.text()}\n{answer_line(model_pick(model))}\n")
+    pinned.add("{line.pinned_text()}\n{answer_line(model_pick(model))}\n")
   }
 
   pinned.add("end\n")
@@ -710,7 +729,7 @@ fn LogModel.step(edit self, line: Line) {
   @need_answers()
   line.apply_to_model(edit @registers)
   @step_lines.push(@lines.size)
-  @pinned.add("{line.text()}\n{answer_line(model_pick(@registers))}\n")
+  @pinned.add("{line.pinned_text()}\n{answer_line(model_pick(@registers))}\n")
 }
 
 fn LogModel.answer(edit self, answer: Int?) {

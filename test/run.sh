@@ -78,6 +78,23 @@ cmp out pinned
 grep -v '^note: Testing a .guarded claim' err > verdict
 echo 'pinned: 300,000 steps, 300,000 recorded answers, no wrong answers' | diff - verdict
 
+# Every run that fits, for each kind of line. The lines are already plain, so a pin copies them.
+awk 'BEGIN {
+  for (first = 0; first < 128; first++) {
+    for (size = 2; first + size <= 128; size++) {
+      run = first "+:" size
+      print "priority", run, size; print "enable", run; print "raise", run
+      print "disable", run; print "clear", run
+    }
+  }
+}' > runs
+expect_exit 0 "$PROGRAM" --pin runs
+grep -v '^answer\|^end$' out | cmp - runs
+
+# Only the raise leaves a vector eligible, and the tie goes to the first of its run.
+awk '{ print "answer", ($1 == "raise" ? int($2) : "none") }' runs > answers
+grep '^answer' out | cmp - answers
+
 # A wrong recorded answer prints no call stack.
 echo 'answer 0' | expect_exit 1 "$PROGRAM"
 test ! -s err
