@@ -44,12 +44,18 @@ fn has_bit(mask: U128, vector: Vector) -> Bool {
   (mask.shr(vector).low & 1) == 1
 }
 
+fn Run.mask(self) -> U128 {
+  claim every vector: Vector { has_bit(result, vector) == @has(vector) } by bits
+
+  u128.max_value.shr(vector_count - @size).shl(@first)
+}
+
 fn with_bits(mask: U128, run: Run, is_set: Bool) -> U128 {
   claim every vector: Vector {
     has_bit(result, vector) == if run.has(vector) { is_set } else { has_bit(mask, vector) }
   }
 
-  bits = u128.max_value.shr(vector_count - run.size).shl(run.first)
+  bits = run.mask()
   if is_set { mask.bit_or(bits) } else { mask.bit_and(bits.bit_not()) }
 }
 

@@ -113,5 +113,8 @@ pub fn line_text(entry: Entry) -> Text {
 }
 
 fn run_text(run: Run) -> Text {
+  claim spells_run(result, run)
+  claim result.size > 0 and every byte in result.bytes { byte is '0'..='9' | '+' | ':' }
+
   if run.size == 1 { "{run.first}" } else { "{run.first}+:{run.size}" }
 }

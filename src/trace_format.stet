@@ -24,13 +24,19 @@ spec fn is_run_at(word: [u8], plus: Int) -> Bool {
     and is_decimal(word[plus + 2..])
 }
 
-// V and V+:1 spell the same run.
+// Whether the word is V or V+:N for this run.
 pub spec fn spells_run(word: [u8], run: Run) -> Bool {
   (run.size == 1 and spells_number(word, run.first)) or any plus in 0..word.size {
     is_run_at(word, plus)
       and spells_number(word[..plus], run.first)
       and spells_number(word[plus + 2..], run.size)
   }
+}
+
+// A run of one means the same as its vector alone, however many leading zeros either number has.
+pub proof fn run_of_one_is_its_vector(vector: [u8], one: [u8], run: Run) {
+  require is_decimal(vector), spells_number(one, 1)
+  claim spells_run(vector + ['+', ':'] + one, run) == spells_run(vector, run)
 }
 
 // Whether there's text after a CR, which many editors would show as a line of its own.
@@ -70,11 +76,16 @@ spec fn spells_event(words: List<List<u8>>, event: Event) -> Bool {
   }
 }
 
-// Whether the line has a number past 127, of any length, where a vector goes.
+// Whether the word is a number past 127, or a run that reaches one, however many digits it has.
+pub spec fn goes_past_127(word: [u8]) -> Bool {
+  (is_decimal(word) and value_of_digits(word, 10) > 127) or any plus in 0..word.size {
+    is_run_at(word, plus)
+      and value_of_digits(word[..plus], 10) + value_of_digits(word[plus + 2..], 10) - 1 > 127
+  }
+}
+
+// Whether the line names a vector past 127, alone or in a run.
 pub spec fn has_vector_past_127(line: [u8]) -> Bool {
   words = words_of(line)
-  words.size >= 2
-    and words[0] != "running"
-    and is_decimal(words[1])
-    and value_of_digits(words[1], 10) > 127
+  words.size >= 2 and words[0] != "running" and goes_past_127(words[1])
 }
