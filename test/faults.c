@@ -20,6 +20,7 @@ enum Fault {
   BLOCK = 10,
   DAWDLE = 11,  // gives the right answer after 7 seconds
   GARBLE = 12,
+  IGNORE_HIGH_BANK = 13,
 };
 
 static IntOrNone arbiter_pick(Registers state) {
@@ -56,6 +57,9 @@ static IntOrNone arbiter_pick(Registers state) {
       break;
     case FORGE_PENDING:
       given->pending.low = given->pending.high = 0;
+      break;
+    case IGNORE_HIGH_BANK:
+      given->pending.high = 0;
       break;
     case FORGE_RUNNING_PRIORITY:
       given->running_priority = 9;

@@ -93,6 +93,18 @@ for fault in 1 4; do
   head -n 7 faulty | awk '{ print; print (NR < 3 ? "answer none" : "answer 3") }' | diff - out
 done
 
+# IGNORE_HIGH_BANK, in a development build, which skips most guards once a trace has run for long.
+{
+  echo 'priority 126 13'
+  yes 'clear 9' | head -n 99999
+  printf 'priority 70 1\nenable 70\nraise 70\n'
+} > long
+code=0
+stet run -- --pin long < /dev/null > out 2> err || code=$?
+test $code = 1 || { echo "stet run: expected exit code 1, and got $code"; cat err; exit 1; }
+grep -q '^long:100003: the arbiter was wrong at step 100003$' err
+head -n 100002 long | awk '{ print; print "answer none" }' | cmp - out
+
 # DAWDLE. A call outlasts the time limit, but the replay is suspended for most of it, as by Ctrl-Z.
 # That time isn't the arbiter's.
 echo 'priority 126 11' > faulty
