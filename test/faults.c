@@ -21,6 +21,7 @@ enum Fault {
   DAWDLE = 11,  // gives the right answer after 7 seconds
   GARBLE = 12,
   IGNORE_HIGH_BANK = 13,
+  ANSWER_NONE = 14,
 };
 
 static IntOrNone arbiter_pick(Registers state) {
@@ -50,6 +51,8 @@ static IntOrNone arbiter_pick(Registers state) {
     }
     case ANSWER_AS_TOLD:
       return (IntOrNone){.is_some = true, .value = state.priorities.data[125]};
+    case ANSWER_NONE:
+      return (IntOrNone){.is_some = false};
 
     // These change the registers, and then give the answer that's right for the changed ones.
     case FORGE_PRIORITY:

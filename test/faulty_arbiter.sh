@@ -93,7 +93,44 @@ for fault in 1 4; do
   head -n 7 faulty | awk '{ print; print (NR < 3 ? "answer none" : "answer 3") }' | diff - out
 done
 
-# IGNORE_HIGH_BANK, in a development build, which skips most guards once a trace has run for long.
+# Every answer, on drawn registers, after a trace that's long enough for a development build to skip
+# most guards. In each build just the right answer passes, and each of the others is reported.
+{
+  printf 'running -1\nenable 127\n'
+  yes "$(printf 'raise 127\nclear 127')" | head -n 200000
+} > busy
+mkdir told
+awk 'BEGIN {
+  srand(1)
+  for (state = 0; state < 6; state++) {
+    lines = "running " (state == 0 ? 2 : int(rand() * 2)) "\n"
+    for (line = 0; line < 30; line++) {
+      run = int(rand() * 110) "+:" (1 + int(rand() * 15))
+      if (line % 3 == 0) lines = lines "priority " run " " int(rand() * 3) "\n"
+      else lines = lines (line % 3 == 1 ? "raise " : "enable ") run "\n"
+    }
+
+    # The last answer stands for none.
+    for (answer = 0; answer <= 128; answer++) {
+      file = "told/" state "." answer
+      printf "%spriority 125 %d\npriority 126 %d\n", lines, answer, (answer < 128 ? 4 : 14) > file
+      close(file)
+    }
+  }
+}'
+stet build --dev -o dev/main > build.log 2>&1 || { cat build.log; exit 1; }
+for build in tmp dev; do
+  code=0
+  $build/main busy told/* < /dev/null > $build.out 2> err || code=$?
+  passed=$(for state in 0 1 2 3 4 5; do grep -c "^told/$state.*no wrong" $build.out || true; done)
+  if [ $code != 1 ] || [ "$(echo $passed)" != '1 1 1 1 1 1' ]; then
+    echo "$build/main: exit code $code, and the answers that passed for each state:" $passed
+    exit 1
+  fi
+done
+diff tmp.out dev.out
+
+# IGNORE_HIGH_BANK, late in a trace that's pinned straight from the source.
 {
   echo 'priority 126 13'
   yes 'clear 9' | head -n 99999
