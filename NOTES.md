@@ -10,9 +10,9 @@
 2. No eligible vector has a higher priority than the one returned, and among equals the
    lowest-numbered wins.
 3. The arbiter answers none only when no vector is eligible.
-4. No wrong answer gets through a replay. The first one is reported, with its step and the masks
-   that exposed it. The report shows the very answer that was wrong, since the arbiter is asked just
-   once at each step.
+4. No wrong answer gets through a replay, however the program was built. The first one is reported,
+   with its step and the masks that exposed it. The report shows the very answer that was wrong,
+   since the arbiter is asked just once at each step.
 5. A trace line with a vector past 127 is rejected, and never wrapped onto another vector. That
    goes for every vector of a run.
 6. A trace line changes what it names, and nothing else.

@@ -87,10 +87,16 @@ pub fn ask(state: Registers) -> Vector? {
     fail WrongAnswer { state, reply }
   }
 
-  tasks.isolated(() => Rules.enforce(state, answer)) catch stop {
+  _ = tasks.isolated(() => Rules.enforce(state, answer)) catch stop {
     if stop.reason != :panic { fail NotChecked {} }
     fail WrongAnswer { state, reply }
   }
+
+  // The proofs hold without this, since they trust the guards. But a development build skips most
+  // guards on a long trace.
+  right = right_answer(state)
+  if answer != right { fail WrongAnswer { state, reply } }
+  right
 }
 
 // A crash in C is a panic, as a broken guard is. Any other stop, such as running out of memory,
