@@ -1,0 +1,39 @@
+#!/bin/sh
+# Changes a real file while the built program, $PROGRAM, replays it. This runs in an empty folder.
+set -eu
+
+# Far more steps than a pipe has room for, once their answers are printed.
+idle() { yes 'clear 9' | head -n 50000; }
+
+# Runs the command $1, and makes the change $2 as soon as it has printed a line. It can't finish
+# before that, since the rest of its output is still unread. Expects the exit code $3.
+change_during() {
+  context="'$2' during '$1'"
+  touch -t 202001010000 t  # So that any write changes the time, however coarse the disk's clock is.
+  { sh -c "$1" 2> err && echo 0 > code || echo $? > code; } \
+    | { read -r first; echo "$first"; sh -c "$2"; cat; } > out
+  [ "$(cat code)" = "$3" ] || fail "expected exit code $3, but got $(cat code)"
+}
+
+fail() {
+  echo "$context: $1"
+  tail -n 1 out err
+  exit 1
+}
+
+# Expects the trace called $1 to be refused, with no verdict and no end.
+expect_refused() {
+  change_during "$2" "$3" 2
+  grep -v '^note: Testing a .guarded claim' err > complaint || true
+  echo "arbiter-replay: $1: the trace changed while it was being replayed" | cmp -s - complaint \
+    || fail 'expected a complaint that the trace changed'
+  if grep -q '^end$\|no wrong answers' out; then fail 'the trace passed'; fi
+}
+
+idle > t
+expect_refused t '"$PROGRAM" --answers t' 'echo "answer 7" >> t'
+
+# Each of these fails, but the start of one with the end of the other would pass.
+{ printf 'running -1\nenable 5\nraise 5\n'; idle; echo 'answer 7'; } > t
+{ printf 'running -1\nenable 6\nraise 6\n'; idle; echo 'answer 5'; } > other
+expect_refused t '"$PROGRAM" --pin t' 'cp other t'
