@@ -1,4 +1,5 @@
 import random
+import tasks
 import u128 { U128 }
 import ./arbiter { Arbiter }
 import ./registers { Event, Registers, Vector, alone }
@@ -89,5 +90,14 @@ pub Glitch is Arbiter {
   fn pick(edit self, state: Registers) -> Arbiter.pick {
     @calls += 1
     :ok(if @calls == @call { @answer } else { model_pick(state) })
+  }
+}
+
+// Gives the right answer, after a delay.
+pub data Slow { delay: Duration }
+
+pub Slow is Arbiter {
+  fn pick(self, state: Registers) -> Arbiter.pick {
+    if tasks.sleep(@delay) is :woke { :ok(model_pick(state)) } else { :canceled }
   }
 }

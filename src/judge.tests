@@ -1,7 +1,7 @@
 import sim
 import tasks
 import u128 { U128 }
-import ./helpers { after, crowded, model_pick, request }
+import ./helpers { Slow, after, crowded, model_pick, request }
 import ./registers { alone }
 
 // Gives the same answer whatever it's asked.
@@ -15,15 +15,6 @@ type Crashing {}
 
 Crashing is Arbiter {
   fn pick(self, _state: Registers) -> Arbiter.pick { panic("crashed") }
-}
-
-// Gives the right answer, after a delay.
-type Slow { delay: Duration }
-
-Slow is Arbiter {
-  fn pick(self, state: Registers) -> Arbiter.pick {
-    if tasks.sleep(@delay) is :woke { :ok(model_pick(state)) } else { :canceled }
-  }
 }
 
 // Answers each call after a delay, and leaves the real process alone.

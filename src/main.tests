@@ -4,7 +4,7 @@ import tasks
 import u128 { U128 }
 import server/scenarios { CommandResult, run_command }
 import ./arbiter { Arbiter }
-import ./helpers { Glitch, TiesGoHigh, model_pick, model_reason }
+import ./helpers { Glitch, Slow, TiesGoHigh, model_pick, model_reason }
 import ./registers { Registers }
 
 // Vectors 3 and 70 tie at line 8, which is step 6, and still do at the next step.
@@ -582,6 +582,84 @@ test "a recorded answer can't be a run, even a run of the right vector alone" wi
         stderr: "arbiter-replay: stdin:4: a vector is a decimal number from 0 to 127\n",
       }
   })
+}
+
+fn main_at_a_step_a_second() -> u8 {
+  with Arbiter = Slow { delay: 1s } { main() }
+}
+
+// Runs the command on a file t that holds `text`, and gives t new contents during that step.
+fn replay_changing(
+  command: Str,
+  text: Str,
+  step: Int,
+  new_text: Str,
+  keeps_time: Bool = false,
+) -> CommandResult {
+  var outcome = CommandResult {}
+  scenarios.run(
+    main_at_a_step_a_second,
+    autostart: false,
+    files: files + [("t", text.bytes)],
+    () => {
+      process = scenarios.start_command(command)
+      scenarios.wait(1s * step - 500ms)
+      scenarios.main_host().edit_disk(disk => {
+        if keeps_time {
+          disk.files["t"] = copy new_text.bytes
+        } else {
+          disk.write_file("t", new_text)
+        }
+      })
+
+      exit_code = process.wait_for_exit(1m) else panic("the replay didn't end")
+      outcome = CommandResult { exit_code, stdout: process.stdout(), stderr: process.stderr() }
+    },
+  )
+
+  outcome
+}
+
+const changed_complaint = "arbiter-replay: t: the trace changed while it was being replayed\n"
+
+type ChangedStep = Int where 1 <= it <= 3
+type CommentSize = Int where 0 <= it <= 20_000
+
+// A long comment isn't all read by the time of the change, and a short one is.
+test "a trace whose size or time changes at any step gets no verdict and no end" (
+  step: ChangedStep,
+  old_size: CommentSize,
+  new_size: CommentSize?,
+  keeps_time: Bool,
+) with scenarios {
+  steps = "raise 1\nanswer none\n".repeat(3)
+  text = "{steps}end #{"a".repeat(old_size)}"
+  new_text = "{steps}end #{"b".repeat(new_size else old_size)}"
+  (command, stdout) = each(
+    ("t half", "half: 3 steps, no wrong answers\n"),
+    ("--strict t", ""),
+    ("--pin t", steps[..]),
+  )
+
+  expect replay_changing(command, text, step, new_text, keeps_time and new_text.size != text.size)
+    == CommandResult { exit_code: 2, stdout, stderr: changed_complaint }
+}
+
+test "a change is reported in place of what --strict finds missing" with scenarios {
+  text = each("raise 1\n", "raise 1\nraise 2\n", "raise 1\nanswer none\n")
+  expect replay_changing("--strict t", text, 1, "{text}end\n")
+    == CommandResult { exit_code: 2, stderr: changed_complaint }
+}
+
+test "a wrong answer or a bad line keeps its report, though its trace has changed" with scenarios {
+  (line, exit_code, report) = each(
+    ("answer 7", 1, "t:2: the recorded answer was wrong at step 1\n"),
+    ("raise 128", 2, "arbiter-replay: t:2: the vector number is past 127\n"),
+  )
+
+  outcome = replay_changing("t", "raise 1\n{line}\n", 1, "")
+  expect outcome.exit_code == exit_code and (outcome.stdout + outcome.stderr).starts_with(report)
+  expect not outcome.stderr.contains("changed")
 }
 
 // Generated traces use a few vectors, at the edges of each half of a mask, so that they compete.

@@ -30,10 +30,32 @@ expect_refused() {
   if grep -q '^end$\|no wrong answers' out; then fail 'the trace passed'; fi
 }
 
-idle > t
-expect_refused t '"$PROGRAM" --answers t' 'echo "answer 7" >> t'
+# Each kind of change, for each way that a file can be given. The last two of those aren't plain
+# redirections: one is open for writing too, and the other has been partly read.
+for change in 'echo "raise 7" >> t' ': > t' 'touch t' 'printf "clear 8" 1<> t'; do
+  idle > t; expect_refused t '"$PROGRAM" --answers t' "$change"
+  idle > t; expect_refused stdin '"$PROGRAM" --pin < t' "$change"
+  idle > t; expect_refused stdin '"$PROGRAM" --pin 0<> t' "$change"
+  idle > t; expect_refused stdin '{ read -r header; "$PROGRAM" --pin; } < t' "$change"
+done
 
 # Each of these fails, but the start of one with the end of the other would pass.
 { printf 'running -1\nenable 5\nraise 5\n'; idle; echo 'answer 7'; } > t
 { printf 'running -1\nenable 6\nraise 6\n'; idle; echo 'answer 5'; } > other
 expect_refused t '"$PROGRAM" --pin t' 'cp other t'
+
+idle > t
+expect_refused t '"$PROGRAM" --answers t' 'echo "answer 7" >> t'
+
+# A named pipe's time changes with each write, which is no change to its trace.
+idle > t
+mkfifo pipe
+for command in '"$PROGRAM" --pin pipe' '"$PROGRAM" --pin < pipe'; do
+  change_during "cat t > pipe & $command" 'touch pipe' 0
+done
+
+# A pin that's appended to its own trace changes it, however short it is.
+context='--pin t >> t'
+echo 'raise 1' > t
+"$PROGRAM" --pin t >> t 2> err && fail 'the trace passed'
+printf 'raise 1\nraise 1\nanswer none\n' | diff - t
