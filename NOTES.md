@@ -23,6 +23,8 @@
    pinning it again gives the same bytes.
 10. A line with a run is exactly one step, and changes every vector of the run.
 11. A run of one means the same as its vector alone, wherever a run is allowed. `answer` takes no run.
+12. A file whose size or modification time is seen to change during its replay never passes, and its
+    pin gets no `end`.
 
 ## Other rules
 - Taking a vector changes nothing. It stays pending, and the running priority stays as it is, until
@@ -43,6 +45,9 @@
   still replayed.
 - With `--strict`, a trace that's both wrong and incomplete gets whichever failure the replay reaches
   first. So a log that's cut in the middle of `answer 127` has the wrong answer 12, and exits with 1.
+- A change to a file is looked for when its replay stops. So a wrong answer or a bad line keeps its
+  report even if the file had already changed, and may be the change's doing. Any other complaint, such
+  as a missing answer under `--strict`, gives way to the one about the change.
 - A bad line is neither a step nor an `end`. So with `--strict`, one that follows a step with no
   recorded answer gets its own complaint.
 - A pin gets its `end` once the whole input has passed, and not at the input's own `end`.

@@ -5,6 +5,7 @@ import cli
 import io
 import system
 import ./arbiter { Arbiter }
+import ./input { Input }
 import ./judge
 import ./recorded
 import ./replay { Incomplete, Replay }
@@ -45,13 +46,14 @@ fn print_verdict(text: Str, options: Options) {
 
 fn pin(entry: Entry) { Console.print(trace.line_text(entry)) }
 
-// Whether a line was rejected, a step couldn't be checked or a trace was incomplete.
+// Whether a line was rejected, a step couldn't be checked, or a trace was incomplete or changed.
 spec fn gave_no_verdict() -> Bool {
   trace.parse_line failed
     or Replay.feed failed trace.BadLine(_)
     or judge.ask failed judge.NotChecked(_)
     or Replay.feed failed Incomplete(_)
     or Replay.finish failed
+    or Input.require_unchanged failed
 }
 
 // Stops at the trace's first wrong answer, bad line, missing answer or step that can't be checked.
@@ -72,8 +74,13 @@ fn check_trace(file: cli.File?, options: Options) -> Outcome {
   claim if gave_no_verdict() { result is :not_checked }
 
   // A trace passes just when it was read to its end, and wasn't found incomplete there.
-  claim io.reader_or_stdin called
+  claim input.open called
   claim (result is :all_right) == (io.Reader.each_line returned _ and Replay.finish returned _)
+
+  // Nor does it pass unless its file was found unchanged, once all of it had been read.
+  claim before Replay.finish(_) {
+    after io.Reader.each_line(_) returned _ { Input.require_unchanged returned _ }
+  }
 
   // With --strict, a trace passes only if it has steps, an answer for each, and its end.
   claim if options.strict and result is :all_right {
@@ -100,7 +107,8 @@ fn check_trace(file: cli.File?, options: Options) -> Outcome {
   name = system.unquoted_line(if file is some(named) { named.text() } else { "stdin" })
   var replay = Replay.new(options.strict)
   {
-    io.reader_or_stdin(file?.path()).each_line(line => {
+    source = input.open(file?.path())
+    source.reader().each_line(line => {
       // Each line that's read is replayed once, as it is.
       claim Replay.feed.calls.size == 1
       claim before Replay.feed(_, fed) { fed == line }
@@ -124,8 +132,13 @@ fn check_trace(file: cli.File?, options: Options) -> Outcome {
         pin(:step(step.event))
         pin(:answer(step.answer))
       }
-    })
+    }) catch problem {
+      // A wrong answer or a bad line keeps its report. Anything else may be the change's doing.
+      if problem is judge.NotChecked(_) | Incomplete(_) | io.Error(_) { source.require_unchanged() }
+      fail problem
+    }
 
+    source.require_unchanged()
     replay.finish()
   } catch e {
     return match e {
@@ -154,6 +167,7 @@ fn check_trace(file: cli.File?, options: Options) -> Outcome {
         complain("{name}:{line}: step {step} has no recorded answer")
       Incomplete.no_end => complain("{name}: the trace has no end line")
       Incomplete.no_steps => complain("{name}: the trace has no steps")
+      input.Changed(_) => complain("{name}: the trace changed while it was being replayed")
       io.Error(reason) => complain("{reason}")
     }
   }
