@@ -477,6 +477,67 @@ test "--pin is refused with --answers or several traces" with scenarios {
     == CommandResult { exit_code: 2, stderr: "arbiter-replay: {complaint} (see --help)\n" }
 }
 
+test "under --need-end, a trace that's cut short keeps its pinned steps and gets no end"
+    with scenarios {
+  with_old_arbiter(() => {
+    expect run_command("--pin --need-end", input: "running -1\nenable 0+:12") == CommandResult {
+      exit_code: 2,
+      stdout: "running -1\nanswer none\nenable 0+:12\nanswer none\n",
+      stderr: "arbiter-replay: stdin: the trace has no end line\n",
+    }
+
+    whole = "running -1\nenable 0+:128\nraise 127\nend\n# saved\n"
+    expect run_command("--pin --need-end", input: whole) == CommandResult {
+      stdout: "running -1\nanswer none\nenable 0+:128\nanswer none\nraise 127\nanswer 127\nend\n",
+      stderr: "stdin: 3 steps, no wrong answers\n",
+    }
+
+    expect run_command("--pin --need-end", input: "") == CommandResult {
+      exit_code: 2,
+      stderr: "arbiter-replay: stdin: the trace has no end line\n",
+    }
+  })
+}
+
+test "--need-end asks for neither steps nor answers" with scenarios {
+  traces: List<(Str, Str)> = [
+    ("cut", "raise 1\nanswer none\n"),
+    ("bare", "end\n"),
+    ("whole", "raise 1\nraise 2\nend"),
+  ]
+
+  expect replay_files("--need-end --answers cut bare whole", traces) == CommandResult {
+    exit_code: 2,
+    stdout: "step 1: none\nbare: 0 steps, no wrong answers\n"
+      + "step 1: none\nstep 2: none\nwhole: 2 steps, no wrong answers\n",
+    stderr: "arbiter-replay: cut: the trace has no end line\n",
+  }
+}
+
+test "--need-end hides neither a wrong answer nor a missing one" with scenarios {
+  with_old_arbiter(() => {
+    expect run_command("--need-end", input: "raise 9\nanswer 9\n") == CommandResult {
+      exit_code: 1,
+      stdout: """
+        stdin:2: the recorded answer was wrong at step 1
+        pending           0x00000000000000000000000000000200
+        enabled           0x00000000000000000000000000000000
+        running priority  0
+        right answer      none
+        recorded answer   vector 9
+        why               it isn't enabled
+
+        """,
+    }
+
+    expect run_command("--strict --need-end", input: each("raise 1\nend\n", "raise 1\n"))
+      == CommandResult {
+        exit_code: 2,
+        stderr: "arbiter-replay: stdin:1: step 1 has no recorded answer\n",
+      }
+  })
+}
+
 test "a line with a run is one step" with scenarios {
   input = "priority 8+:4 3\nenable 8+:4\nraise 7+:6\nclear 8+:3\ndisable 11+:1\n"
   with_old_arbiter(() => {
