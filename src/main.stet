@@ -1,4 +1,4 @@
-// arbiter-replay [--answers | --pin] [--strict] [TRACE...]
+// arbiter-replay [--answers | --pin] [--strict] [--need-end] [TRACE...]
 //
 // Replays each trace through the old C arbiter, and prints a verdict for it.
 import cli
@@ -20,6 +20,7 @@ data Options {
   traces: List<cli.File>,  // standard input if there are none
   answers: Bool,  // print the arbiter's answer at each step
   strict: Bool,  // refuse a trace unless it has steps, a recorded answer for each, and an end line
+  need_end: Bool,  // refuse a trace unless it has an end line
   pin: Bool,  // print one trace with the arbiter's answers, and its verdict on standard error
 }
   where not (pin and answers), "--pin can't be used with --answers",
@@ -85,6 +86,11 @@ fn check_trace(file: cli.File?, options: Options) -> Outcome {
   // With --strict, a trace passes only if it has steps, an answer for each, and its end.
   claim if options.strict and result is :all_right {
     any Replay.finish(finished) returned _ { finished.is_complete() }
+  }
+
+  // With --need-end, it passes only if it has its end.
+  claim if options.need_end and result is :all_right {
+    any Replay.finish(finished) returned _ { finished.has_ended }
   }
 
   // Without it, no trace is refused as incomplete.
@@ -196,7 +202,7 @@ fn main() -> u8 {
   // Each trace is held to the options that were given.
   claim before check_trace(_, used) {
     any cli.read<Options>(_) returned given {
-      used.strict == given.strict and used.pin == given.pin
+      used.strict == given.strict and used.need_end == given.need_end and used.pin == given.pin
     }
   }
 

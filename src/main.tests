@@ -499,6 +499,12 @@ test "under --need-end, a trace that's cut short keeps its pinned steps and gets
   })
 }
 
+test "under --need-end, a trace that's cut anywhere isn't a finished pin" with scenarios {
+  text = "running -1\nenable 0+:128 # to the end\nraise 127\nend"
+  outcome = replay_files("--pin --need-end t", [("t", text[..each(0..text.size)])])
+  expect outcome.exit_code == 2 and not outcome.stdout.lines().has("end")
+}
+
 test "--need-end asks for neither steps nor answers" with scenarios {
   traces: List<(Str, Str)> = [
     ("cut", "raise 1\nanswer none\n"),
@@ -834,6 +840,7 @@ type Piece = answered_step(Line) | step(Line) | right_answer | answer(Device?) |
 // A plain replay of a log under --pin, written from README.md. It writes the log as it goes.
 type LogModel {
   is_strict: Bool,
+  needs_end: Bool,
   registers: Registers = Registers {},
   lines: List<Text> = [],
   step_lines: List<Int> = [],
@@ -901,7 +908,10 @@ fn LogModel.replay(edit self, pieces: [Piece]) -> Verdict {
   }
 
   @need_answers()
-  if @is_strict and not @has_ended { fail refusal("stdin: the trace has no end line") }
+  if (@is_strict or @needs_end) and not @has_ended {
+    fail refusal("stdin: the trace has no end line")
+  }
+
   if @is_strict and @step_lines.is_empty() { fail refusal("stdin: the trace has no steps") }
 
   @pinned.add("end\n")
@@ -917,14 +927,18 @@ test "a generated log gets the model's verdict and pin" (
   drawn: List<Piece>,
   has_opening: Bool,
   is_strict: Bool,
+  needs_end: Bool,
 ) with scenarios {
   opening = if has_opening { opening_lines().map(line => Piece.answered_step(line)) } else { [] }
-  var model = LogModel { is_strict }
+  var model = LogModel { is_strict, needs_end }
   verdict = model.replay(opening + drawn) catch early { early }
 
+  var command = "--pin"
+  if is_strict { command.add(" --strict") }
+  if needs_end { command.add(" --need-end") }
+
   with_old_arbiter(() => {
-    outcome =
-      run_command(if is_strict { "--pin --strict" } else { "--pin" }, input: model.lines.join("\n"))
+    outcome = run_command(command, input: model.lines.join("\n"))
     expect outcome.exit_code == verdict.exit_code and outcome.stdout == model.pinned
     if model.why is some(why) {
       expect outcome.stderr.starts_with("{verdict.line}\n")

@@ -21,7 +21,7 @@ pub type Replay {
   pub readonly steps: Size = 0,
   pub readonly recorded_answers: Size = 0,
   unanswered_line: Size? = none,  // the latest step's line, until it gets a recorded answer
-  has_ended: Bool = false,
+  pub readonly has_ended: Bool = false,
 
   // The step that each recorded answer so far belongs to.
   answered: ProofOnly<List<Size>> = proof_only([]),
