@@ -25,6 +25,7 @@
 11. A run of one means the same as its vector alone, wherever a run is allowed. `answer` takes no run.
 12. A file whose size or modification time is seen to change during its replay never passes, and its
     pin gets no `end`.
+13. With `--need-end`, a trace passes only if it has its own `end`. The option asks for nothing else.
 
 ## Other rules
 - Taking a vector changes nothing. It stays pending, and the running priority stays as it is, until

@@ -93,9 +93,12 @@ fn check_trace(file: cli.File?, options: Options) -> Outcome {
     any Replay.finish(finished) returned _ { finished.has_ended }
   }
 
-  // Without it, no trace is refused as incomplete.
+  // Without --strict, a trace is only refused as incomplete for what another option asks of it.
   claim if not options.strict {
-    Replay.feed never failed Incomplete(_) and Replay.finish never failed
+    Replay.feed never failed Incomplete(_)
+      and every Replay.finish(finished) failed gap {
+        gap is :no_end and options.need_end and not finished.has_ended
+      }
   }
 
   // Only a step that has just passed is pinned, with the answer that was checked. The end is pinned
@@ -145,7 +148,7 @@ fn check_trace(file: cli.File?, options: Options) -> Outcome {
     }
 
     source.require_unchanged()
-    replay.finish()
+    replay.finish(needs_end: options.need_end)
   } catch e {
     return match e {
       judge.WrongAnswer(wrong) => {

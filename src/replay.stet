@@ -10,7 +10,7 @@ import ./trace_format { has_vector_past_127, hides_a_line, is_blank, spells }
 // A step is a line that has an event. Steps and lines both count from 1.
 pub data Step { number: Size, event: Event, answer: Vector? }
 
-// Why a strict replay gives no verdict. `line` is that of the step.
+// What a trace lacks, of what was asked of it. `line` is that of the step.
 pub type Incomplete = unanswered(step: Size, line: Size) | no_end | no_steps
 
 // After a failure, the counts say which line and step it was.
@@ -184,14 +184,18 @@ fn Replay.require_answer(self) {
   if @is_strict and @unanswered_line is some(line) { fail Incomplete.unanswered(@steps, line) }
 }
 
-// Call this when the input has run out. Fails with an Incomplete.
-pub fn Replay.finish(self) {
-  claim succeeds == (not @is_strict or (not owes_answer(self) and @has_ended and @steps > 0))
+// Call this when the input has run out. Fails with an Incomplete. A strict replay needs everything.
+pub fn Replay.finish(self, needs_end: Bool) {
+  claim succeeds
+    == if @is_strict {
+      not owes_answer(self) and @has_ended and @steps > 0
+    } else {
+      @has_ended or not needs_end
+    }
+
   claim if @is_strict and succeeds { @is_complete() }
 
-  if not @is_strict { return }
-
   @require_answer()
-  if not @has_ended { fail Incomplete.no_end }
-  if @steps == 0 { fail Incomplete.no_steps }
+  if (@is_strict or needs_end) and not @has_ended { fail Incomplete.no_end }
+  if @is_strict and @steps == 0 { fail Incomplete.no_steps }
 }
