@@ -410,9 +410,17 @@ test "--pin writes each step plainly, with the arbiter's answer and none of the 
         + "running -2\nanswer 7\nrunning 3\nanswer none\nend\n",
       stderr: "stdin: 5 steps, 2 recorded answers, no wrong answers\n",
     }
+  })
+}
 
-    expect run_command("--pin", input: "")
-      == CommandResult { stdout: "end\n", stderr: "stdin: 0 steps, no wrong answers\n" }
+test "a trace with no steps isn't pinned" with scenarios {
+  text = each("", "# idle\nanswer none\nend\n")
+  expect replay_files("--pin t", [("t", text)])
+    == CommandResult { exit_code: 2, stderr: "arbiter-replay: t: the trace has no steps\n" }
+
+  with_old_arbiter(() => {
+    expect run_command("--pin", input: text)
+      == CommandResult { exit_code: 2, stderr: "arbiter-replay: stdin: the trace has no steps\n" }
   })
 }
 

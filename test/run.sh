@@ -95,6 +95,12 @@ grep -v '^answer\|^end$' out | cmp - runs
 awk '{ print "answer", ($1 == "raise" ? int($2) : "none") }' runs > answers
 grep '^answer' out | cmp - answers
 
+# The shell empties a trace that's pinned onto itself, and that mustn't look like success.
+echo 'raise 1' > t
+expect_exit 2 sh -c '"$PROGRAM" --pin t > t'
+echo 'arbiter-replay: t: the trace has no steps' | diff - err
+test ! -s t
+
 # A wrong recorded answer prints no call stack.
 echo 'answer 0' | expect_exit 1 "$PROGRAM"
 test ! -s err
