@@ -111,6 +111,11 @@ fn check_trace(file: cli.File?, options: Options) -> Outcome {
     }
   }
 
+  // A pin is never finished with no steps, which --strict would refuse.
+  claim before pin(entry) {
+    entry is not :end or any Replay.finish(finished) returned _ { finished.steps > 0 }
+  }
+
   claim (pin(:end) called) == (options.pin and result is :all_right)
 
   name = system.unquoted_line(if file is some(named) { named.text() } else { "stdin" })

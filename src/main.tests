@@ -920,7 +920,7 @@ fn LogModel.replay(edit self, pieces: [Piece]) -> Verdict {
     fail refusal("stdin: the trace has no end line")
   }
 
-  if @is_strict and @step_lines.is_empty() { fail refusal("stdin: the trace has no steps") }
+  if @step_lines.is_empty() { fail refusal("stdin: the trace has no steps") }
 
   @pinned.add("end\n")
   var counts: List<Text> = [@step_lines.size.with_noun("step", "steps")]
@@ -948,6 +948,10 @@ test "a generated log gets the model's verdict and pin" (
   with_old_arbiter(() => {
     outcome = run_command(command, input: model.lines.join("\n"))
     expect outcome.exit_code == verdict.exit_code and outcome.stdout == model.pinned
+    if outcome.stdout.lines().has("end") {
+      expect run_command("--strict", input: outcome.stdout).exit_code == 0
+    }
+
     if model.why is some(why) {
       expect outcome.stderr.starts_with("{verdict.line}\n")
       expect outcome.stderr.ends_with("\nwhy               {why}\n")
