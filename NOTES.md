@@ -19,8 +19,8 @@
 7. A recorded answer passes exactly when it's the right answer for the registers at its line. The
    first wrong one is reported, with a true reason.
 8. With `--strict`, a trace passes only if it has steps, an answer for each, and its `end`.
-9. A wrong answer is never pinned. A finished pin of one or more steps passes `--strict`, and
-   pinning it again gives the same bytes.
+9. A wrong answer is never pinned. A pin gets its `end` only if its trace passed and had steps. Every
+   finished pin passes `--strict`, and pinning it again gives the same bytes.
 10. A line with a run is exactly one step, and changes every vector of the run.
 11. A run of one means the same as its vector alone, wherever a run is allowed. `answer` takes no run.
 12. A file whose size or modification time is seen to change during its replay never passes, and its
@@ -54,7 +54,7 @@
 - A pin gets its `end` once the whole input has passed, and not at the input's own `end`.
 - A step is pinned as soon as the old arbiter's answer has been checked. It stays written even if its
   recorded answer then turns out to be wrong or missing.
-- The pin of a trace with no steps is just `end`, which doesn't pass `--strict`.
+- With `--pin --need-end`, a trace that has neither steps nor `end` gets the complaint about its end.
 - If one trace has a wrong answer and another is rejected or incomplete, the exit code is 2.
 - A control character in a trace's name is printed as an escape, such as `\x0a`.
 - If the output can't be written, the exit code is 101, or 141 for a closed pipe.

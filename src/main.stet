@@ -97,7 +97,8 @@ fn check_trace(file: cli.File?, options: Options) -> Outcome {
   claim if not options.strict {
     Replay.feed never failed Incomplete(_)
       and every Replay.finish(finished) failed gap {
-        gap is :no_end and options.need_end and not finished.has_ended
+        (gap is :no_end and options.need_end and not finished.has_ended)
+          or (gap is :no_steps and options.pin and finished.steps == 0)
       }
   }
 
@@ -153,7 +154,7 @@ fn check_trace(file: cli.File?, options: Options) -> Outcome {
     }
 
     source.require_unchanged()
-    replay.finish(needs_end: options.need_end)
+    replay.finish(needs_end: options.need_end, needs_steps: options.pin)
   } catch e {
     return match e {
       judge.WrongAnswer(wrong) => {

@@ -185,17 +185,17 @@ fn Replay.require_answer(self) {
 }
 
 // Call this when the input has run out. Fails with an Incomplete. A strict replay needs everything.
-pub fn Replay.finish(self, needs_end: Bool) {
+pub fn Replay.finish(self, needs_end: Bool, needs_steps: Bool) {
   claim succeeds
     == if @is_strict {
       not owes_answer(self) and @has_ended and @steps > 0
     } else {
-      @has_ended or not needs_end
+      (@has_ended or not needs_end) and (@steps > 0 or not needs_steps)
     }
 
   claim if @is_strict and succeeds { @is_complete() }
 
   @require_answer()
   if (@is_strict or needs_end) and not @has_ended { fail Incomplete.no_end }
-  if @is_strict and @steps == 0 { fail Incomplete.no_steps }
+  if (@is_strict or needs_steps) and @steps == 0 { fail Incomplete.no_steps }
 }
