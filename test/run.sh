@@ -104,3 +104,14 @@ test ! -s t
 # A wrong recorded answer prints no call stack.
 echo 'answer 0' | expect_exit 1 "$PROGRAM"
 test ! -s err
+
+# Lost output gives 101, whatever became of the trace, and a lost pin gets no passing verdict.
+echo 'answer 0' | expect_exit 101 sh -c '"$PROGRAM" > /dev/full'
+printf 'raise 1\nraise 128\n' | expect_exit 101 sh -c '"$PROGRAM" --pin > /dev/full'
+echo 'raise 1' | expect_exit 101 sh -c '"$PROGRAM" --pin > /dev/full'
+echo "The program couldn't write its standard output." | diff - err
+
+# A closed pipe still ends the program quietly.
+{ "$PROGRAM" --pin runs 2> err || echo $? > code; } | head -n 1 > out
+echo 141 | diff - code
+if grep -v '^note: Testing a .guarded claim' err; then exit 1; fi
