@@ -3,7 +3,7 @@
 // Replays each trace through the old C arbiter, and prints a verdict for it.
 import cli
 import io
-import system
+import system { Stdout }
 import ./arbiter { Arbiter }
 import ./input { Input }
 import ./judge
@@ -55,6 +55,11 @@ spec fn gave_no_verdict() -> Bool {
     or Replay.feed failed Incomplete(_)
     or Replay.finish failed
     or Input.require_unchanged failed
+}
+
+// Whether all that has been printed so far has reached standard output.
+spec fn all_is_written() -> Bool {
+  after Console.print(_) returned _ { Stdout.flush returned :done }
 }
 
 // Stops at the trace's first wrong answer, bad line, missing answer or step that can't be checked.
@@ -116,6 +121,10 @@ fn check_trace(file: cli.File?, options: Options) -> Outcome {
   claim before pin(entry) {
     entry is not :end or any Replay.finish(finished) returned _ { finished.steps > 0 }
   }
+
+  // A pin that has lost a line gets no end, and one that has lost anything doesn't pass.
+  claim before pin(entry) { entry is not :end or all_is_written() }
+  claim if options.pin and result is :all_right { all_is_written() }
 
   claim (pin(:end) called) == (options.pin and result is :all_right)
 
@@ -207,6 +216,9 @@ fn main() -> u8 {
   claim if result == 0 {
     every check_trace(_, _) returned outcome { outcome is :all_right }
   }
+
+  // Nor is output that was lost.
+  claim if result <= 2 { all_is_written() }
 
   // Each trace is held to the options that were given.
   claim before check_trace(_, used) {

@@ -1,5 +1,6 @@
 // These tests run the real main on a simulated machine.
 import sim
+import system { Stdout }
 import tasks
 import u128 { U128 }
 import server/scenarios { CommandResult, run_command }
@@ -735,6 +736,55 @@ test "a wrong answer or a bad line keeps its report, though its trace has change
   outcome = replay_changing("t", "raise 1\n{line}\n", 1, "")
   expect outcome.exit_code == exit_code and (outcome.stdout + outcome.stderr).starts_with(report)
   expect not outcome.stderr.contains("changed")
+}
+
+// Standard output on a disk that's full for just one print, counting from 1.
+shared type LosesPrint { lost: Int, prints: Int = 0 }
+
+LosesPrint is Console {
+  fn print(edit self, text: Str) {
+    @prints += 1
+    if @prints != @lost { Console.print(text) }
+  }
+
+  fn line(edit self, _line: LogLine) { panic("not used") }
+}
+
+LosesPrint is Stdout {
+  fn flush(self) -> Stdout.flush {
+    if @prints >= @lost { :failed(:full) } else { :done }
+  }
+
+  fn write(self, _data: [u8]) { panic("not used") }
+
+  fn write_unbuffered(self, _data: [u8], _more_ms: Int) -> Stdout.write_unbuffered {
+    panic("not used")
+  }
+}
+
+fn main_losing_print(lost: Int) -> u8 {
+  with Console, Stdout = LosesPrint { lost } { main() }
+}
+
+test "whichever print is lost, the exit code is 101, and a pin gets no end and no verdict"
+    with scenarios {
+  (command, prints) = each(
+    ("half", 1),
+    ("wrong", 2),
+    ("half past wrong", 3),
+    ("--answers past", 1),
+    ("--pin half", 7),
+    ("--pin wrong", 2),
+    ("--pin past", 2),
+  )
+
+  lost = each(1..=prints)
+  traces = files + [("wrong", "raise 1\nanswer 1\n".bytes)]
+  scenarios.run(() => main_losing_print(lost), autostart: false, files: traces, () => {
+    outcome = run_command(command)
+    expect outcome.exit_code == 101
+    expect not outcome.stdout.lines().has("end") and not outcome.stderr.contains("no wrong answers")
+  })
 }
 
 // Generated traces use a few vectors, at the edges of each half of a mask, so that they compete.
