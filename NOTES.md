@@ -26,6 +26,8 @@
 12. A file whose size or modification time is seen to change during its replay never passes, and its
     pin gets no `end`.
 13. With `--need-end`, a trace passes only if it has its own `end`. The option asks for nothing else.
+14. Exit codes 0, 1 and 2 mean that all of standard output was written. A pin that wasn't gets no
+    passing verdict.
 
 ## Other rules
 - Taking a vector changes nothing. It stays pending, and the running priority stays as it is, until
@@ -57,5 +59,6 @@
 - With `--pin --need-end`, a trace that has neither steps nor `end` gets the complaint about its end.
 - If one trace has a wrong answer and another is rejected or incomplete, the exit code is 2.
 - A control character in a trace's name is printed as an escape, such as `\x0a`.
-- If the output can't be written, the exit code is 101, or 141 for a closed pipe.
+- Lost output doesn't stop a replay. A pin that has lost a line gets no `end`, even if the disk has
+  room again by then.
 - Traces share the arbiter's process, so C that kept state of its own would carry it to the next.

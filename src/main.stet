@@ -33,6 +33,7 @@ table Outcome | exit_code: u8 {
   all_right   | 0
   wrong       | 1
   not_checked | 2
+  output_lost | 101
 }
 
 fn complain(message: Str) -> Outcome {
@@ -46,6 +47,17 @@ fn print_verdict(text: Str, options: Options) {
 }
 
 fn pin(entry: Entry) { Console.print(trace.line_text(entry)) }
+
+// Writes out what's buffered, and returns whether any output has been lost, now or earlier.
+fn is_output_lost() -> Bool { Stdout.flush() is not :done }
+
+// Left to itself, the runtime would only change an exit code of 0.
+fn unless_output_is_lost(code: u8) -> u8 {
+  if not is_output_lost() { return code }
+
+  io.print_error("The program couldn't write its standard output.")
+  Outcome.output_lost.exit_code
+}
 
 // Whether a line was rejected, a step couldn't be checked, or a trace was incomplete or changed.
 spec fn gave_no_verdict() -> Bool {
@@ -79,9 +91,12 @@ fn check_trace(file: cli.File?, options: Options) -> Outcome {
 
   claim if gave_no_verdict() { result is :not_checked }
 
-  // A trace passes just when it was read to its end, and wasn't found incomplete there.
+  // A trace passes just when it was read to its end, wasn't found incomplete there, and had no pin
+  // lost.
   claim input.open called
-  claim (result is :all_right) == (io.Reader.each_line returned _ and Replay.finish returned _)
+  claim (result is :all_right | :output_lost)
+    == (io.Reader.each_line returned _ and Replay.finish returned _)
+  claim if result is :output_lost { options.pin and is_output_lost returned true }
 
   // Nor does it pass unless its file was found unchanged, once all of it had been read.
   claim before Replay.finish(_) {
@@ -126,7 +141,9 @@ fn check_trace(file: cli.File?, options: Options) -> Outcome {
   claim before pin(entry) { entry is not :end or all_is_written() }
   claim if options.pin and result is :all_right { all_is_written() }
 
-  claim (pin(:end) called) == (options.pin and result is :all_right)
+  claim if result is not :output_lost {
+    (pin(:end) called) == (options.pin and result is :all_right)
+  }
 
   name = system.unquoted_line(if file is some(named) { named.text() } else { "stdin" })
   var replay = Replay.new(options.strict)
@@ -196,7 +213,13 @@ fn check_trace(file: cli.File?, options: Options) -> Outcome {
     }
   }
 
-  if options.pin { pin(:end) }
+  if options.pin {
+    // A disk can have room again after losing a line, and the end would then hide the gap.
+    if is_output_lost() { return :output_lost }
+    pin(:end)
+    if is_output_lost() { return :output_lost }
+  }
+
   print_verdict("{name}: {report.summary(replay)}", options)
   :all_right
 }
@@ -207,7 +230,7 @@ fn main() -> u8 {
     judge.ask never failed and recorded.check never failed and trace.parse_line never failed
   }
 
-  claim if gave_no_verdict() { result == 2 }
+  claim if gave_no_verdict() { result == 2 or result == 101 }
   claim if result == 1 {
     judge.ask failed judge.WrongAnswer(_) or recorded.check failed
   }
@@ -218,7 +241,7 @@ fn main() -> u8 {
   }
 
   // Nor is output that was lost.
-  claim if result <= 2 { all_is_written() }
+  claim if result <= 2 { all_is_written() } else { result == 101 and is_output_lost returned true }
 
   // Each trace is held to the options that were given.
   claim before check_trace(_, used) {
@@ -234,19 +257,24 @@ fn main() -> u8 {
       and if given.traces.is_empty() { check_trace(none, _) called }
   }
 
-  options = cli.read<Options>("arbiter-replay") catch e { return cli.report(e) }
-  if options.traces.is_empty() { return check_trace(none, options).exit_code }
+  options = cli.read<Options>("arbiter-replay") catch e {
+    return unless_output_is_lost(cli.report(e))
+  }
+
+  if options.traces.is_empty() {
+    return unless_output_is_lost(check_trace(none, options).exit_code)
+  }
 
   var worst: u8 = 0
   for index, file in options.traces {
     invariant every earlier in 0..index { check_trace(options.traces[earlier], _) called }
-    invariant worst <= 2
+    invariant worst <= 2 or (worst == 101 and is_output_lost returned true)
 
     // The prover can find this by itself, but it says why a later trace never lowers the code.
-    invariant if gave_no_verdict() { worst == 2 }
+    invariant if gave_no_verdict() { worst >= 2 }
 
     worst = max(worst, check_trace(file, options).exit_code)
   }
 
-  worst
+  unless_output_is_lost(worst)
 }
