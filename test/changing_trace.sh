@@ -47,6 +47,10 @@ expect_refused t '"$PROGRAM" --pin t' 'cp other t'
 idle > t
 expect_refused t '"$PROGRAM" --answers t' 'echo "answer 7" >> t'
 
+# What's left of a line, once a file is cut in the middle of it, isn't taken for a bad line.
+idle > t; expect_refused t '"$PROGRAM" --pin t' 'truncate -s 300003 t'
+idle > t; expect_refused stdin '"$PROGRAM" --pin < t' 'truncate -s 300003 t'
+
 # A named pipe's time changes with each write, which is no change to its trace.
 idle > t
 mkfifo pipe
