@@ -96,7 +96,7 @@ fn check_trace(file: cli.File?, options: Options) -> Outcome {
   claim input.open called
   claim (result is :all_right | :output_lost)
     == (io.Reader.each_line returned _ and Replay.finish returned _)
-  claim if result is :output_lost { options.pin and is_output_lost returned true }
+  claim if result is :output_lost { options.pin and Stdout.flush returned :failed(_) }
 
   // Nor does it pass unless its file was found unchanged, once all of it had been read.
   claim before Replay.finish(_) {
@@ -123,7 +123,7 @@ fn check_trace(file: cli.File?, options: Options) -> Outcome {
   }
 
   // Only a step that has just passed is pinned, with the answer that was checked. The end is pinned
-  // just when the whole trace has passed.
+  // only when the whole trace has passed.
   claim before pin(entry) {
     options.pin and Replay.feed never failed and match entry {
       :step(event) => last Replay.feed returned some(step) and step.event == event
@@ -141,6 +141,7 @@ fn check_trace(file: cli.File?, options: Options) -> Outcome {
   claim before pin(entry) { entry is not :end or all_is_written() }
   claim if options.pin and result is :all_right { all_is_written() }
 
+  // Otherwise, a pin gets its end just when its trace passes.
   claim if result is not :output_lost {
     (pin(:end) called) == (options.pin and result is :all_right)
   }
@@ -241,7 +242,11 @@ fn main() -> u8 {
   }
 
   // Nor is output that was lost.
-  claim if result <= 2 { all_is_written() } else { result == 101 and is_output_lost returned true }
+  claim if result <= 2 {
+    all_is_written()
+  } else {
+    result == 101 and Stdout.flush returned :failed(_)
+  }
 
   // Each trace is held to the options that were given.
   claim before check_trace(_, used) {
@@ -268,7 +273,7 @@ fn main() -> u8 {
   var worst: u8 = 0
   for index, file in options.traces {
     invariant every earlier in 0..index { check_trace(options.traces[earlier], _) called }
-    invariant worst <= 2 or (worst == 101 and is_output_lost returned true)
+    invariant worst <= 2 or (worst == 101 and Stdout.flush returned :failed(_))
 
     // The prover can find this by itself, but it says why a later trace never lowers the code.
     invariant if gave_no_verdict() { worst >= 2 }
