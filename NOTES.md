@@ -1,9 +1,7 @@
 # Notes
 
 ## Open questions about the spec
-- **What does a run that goes past vector 127 mean, such as `raise 126+:3`?** The ticket sets no upper
-  limit on N. Here the line names vector 128, so by rule 5 it's rejected whole. It isn't wrapped or
-  cut short at 127, and changes no register.
+None.
 
 ## Rules that must always hold
 1. A vector that the arbiter returns is pending, enabled and strictly above the running priority.
@@ -14,7 +12,7 @@
    with its step and the masks that exposed it. The report shows the very answer that was wrong,
    since the arbiter is asked just once at each step.
 5. A trace line with a vector past 127 is rejected, and never wrapped onto another vector. That
-   goes for every vector of a run.
+   goes for every vector of a run, so a run that goes past 127 is rejected whole.
 6. A trace line changes what it names, and nothing else.
 7. A recorded answer passes exactly when it's the right answer for the registers at its line. The
    first wrong one is reported, with a true reason.
@@ -38,7 +36,7 @@
   isn't a vector or none. After a crash or a hang, the next trace gets a new process.
 - If the machine can't call the arbiter or check its answer, as when it's short of open files or
   memory, the trace ends with no verdict. A crash or a hang is held against the arbiter only if its
-  process can then be called again. So one that's killed from outside does look like a crash.
+  process can then be called again.
 - The arbiter gets a copy of the registers. What it writes there isn't a fault by itself, and changes
   neither how its answer is judged nor the next step.
 - A line ends with LF or CR LF. One that has text after a CR is rejected, even in a comment.
