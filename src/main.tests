@@ -166,6 +166,42 @@ test "a trace whose lines end in CR alone doesn't pass as one long comment" with
   })
 }
 
+test "a CR alone is rejected at its line, and the next trace may have a byte-order mark"
+    with scenarios {
+  traces: List<(Str, Str)> = [
+    ("cr", "raise 1\n# boot\rraise 2\n"),
+    ("marked", "\u{feff}raise 1\r\n"),
+  ]
+  expect replay_files("cr marked", traces) == CommandResult {
+    exit_code: 2,
+    stdout: "marked: 1 step, no wrong answers\n",
+    stderr: "arbiter-replay: cr:2: a line has to end with LF or CR LF, and not CR alone\n",
+  }
+}
+
+test "a priority may be any signed 64-bit number, and no larger" with scenarios {
+  input = """
+    running -9223372036854775808
+    priority 127 -9223372036854775807
+    enable 127
+    raise 127
+    priority 127 9223372036854775807
+    running 9223372036854775807
+    running 9223372036854775808
+
+    """
+
+  with_old_arbiter(() => {
+    expect run_command("--answers", input: input) == CommandResult {
+      exit_code: 2,
+      stdout: "step 1: none\nstep 2: none\nstep 3: none\nstep 4: vector 127\nstep 5: vector 127\n"
+        + "step 6: none\n",
+      stderr: "arbiter-replay: stdin:7: "
+        + "a priority is a decimal number that fits in a signed 64-bit integer\n",
+    }
+  })
+}
+
 test "a trace's name can't add a line to its verdict, or write over it" with scenarios {
   (control, escaped) = each(("\n", `\x0a`), ("\r", `\x0d`), ("\u{1b}", `\x1b`))
   with_buggy_arbiter(() => {
@@ -183,6 +219,25 @@ test "a trace that can't be read doesn't pass" with scenarios {
     expect run_command("x")
       == CommandResult { exit_code: 2, stderr: "arbiter-replay: \"x\": no such file or folder\n" }
   })
+}
+
+test "a trace that can't be read stops no other, and outweighs a wrong answer" with scenarios {
+  traces: List<(Str, Str)> = [("wrong", "enable 64\nanswer 64\n"), ("idle", "# nothing yet\n")]
+  expect replay_files("wrong missing idle", traces) == CommandResult {
+    exit_code: 2,
+    stdout: """
+      wrong:2: the recorded answer was wrong at step 1
+      pending           0x00000000000000000000000000000000
+      enabled           0x00000000000000010000000000000000
+      running priority  0
+      right answer      none
+      recorded answer   vector 64
+      why               it isn't pending
+      idle: 0 steps, no wrong answers
+
+      """,
+    stderr: "arbiter-replay: \"missing\": no such file or folder\n",
+  }
 }
 
 test "--answers prints each answer up to the wrong one" with scenarios {
@@ -399,6 +454,37 @@ test "a log that's cut short anywhere doesn't pass --strict" with scenarios {
   }
 }
 
+test "under --strict, what's left of a cut answer is judged before the end is missed"
+    with scenarios {
+  input = "running -1\nanswer none\nenable 127\nanswer none\nraise 127\nanswer 12"
+  with_old_arbiter(() => {
+    expect run_command("--strict", input: input) == CommandResult {
+      exit_code: 1,
+      stdout: """
+        stdin:6: the recorded answer was wrong at step 3
+        pending           0x80000000000000000000000000000000
+        enabled           0x80000000000000000000000000000000
+        running priority  -1
+        requested         vector 127 at priority 0
+        right answer      vector 127
+        recorded answer   vector 12
+        why               it isn't pending
+
+        """,
+    }
+  })
+}
+
+test "under --strict, a bad line after an unanswered step gets its own complaint" with scenarios {
+  with_old_arbiter(() => {
+    expect run_command("--strict", input: "raise 1\nraise 18446744073709551621\nend\n")
+      == CommandResult {
+        exit_code: 2,
+        stderr: "arbiter-replay: stdin:2: the vector number is past 127\n",
+      }
+  })
+}
+
 test "--pin writes each step plainly, with the arbiter's answer and none of the input's"
     with scenarios {
   input =
@@ -412,6 +498,15 @@ test "--pin writes each step plainly, with the arbiter's answer and none of the 
       stderr: "stdin: 5 steps, 2 recorded answers, no wrong answers\n",
     }
   })
+}
+
+test "a finished pin passes --strict, and pins to itself" with scenarios {
+  pinned = "running -1\nanswer none\nenable 63+:2\nanswer none\nraise 64\nanswer 64\n"
+    + "raise 63\nanswer 63\nend\n"
+  expect replay_files("--pin --strict pinned", [("pinned", pinned)]) == CommandResult {
+    stdout: pinned,
+    stderr: "pinned: 4 steps, 4 recorded answers, no wrong answers\n",
+  }
 }
 
 test "a trace with no steps isn't pinned" with scenarios {
@@ -484,6 +579,15 @@ test "--pin is refused with --answers or several traces" with scenarios {
 
   expect replay_files(command, [("a", "raise 1\n"), ("b", "raise 2\n")])
     == CommandResult { exit_code: 2, stderr: "arbiter-replay: {complaint} (see --help)\n" }
+}
+
+test "--pin with --answers replays nothing from standard input" with scenarios {
+  with_old_arbiter(() => {
+    expect run_command("--pin --answers", input: "raise 1\n") == CommandResult {
+      exit_code: 2,
+      stderr: "arbiter-replay: --pin can't be used with --answers (see --help)\n",
+    }
+  })
 }
 
 test "under --need-end, a trace that's cut short keeps its pinned steps and gets no end"
@@ -628,6 +732,17 @@ test "a run that's empty, or that goes past 127, ends its trace with no verdict"
       exit_code: 2,
       stdout: "step 1: none\n",
       stderr: "arbiter-replay: stdin:2: {complaint}\n",
+    }
+  })
+}
+
+test "a run may end at vector 127, but one that goes further is rejected whole" with scenarios {
+  input = "running -1\nenable 126+:2\nraise 126+:2\nclear 126+:3\nclear 126\n"
+  with_old_arbiter(() => {
+    expect run_command("--answers", input: input) == CommandResult {
+      exit_code: 2,
+      stdout: "step 1: none\nstep 2: none\nstep 3: vector 126\n",
+      stderr: "arbiter-replay: stdin:4: the run goes past vector 127\n",
     }
   })
 }
