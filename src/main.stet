@@ -7,6 +7,7 @@ import system { Stdout }
 import ./arbiter { Arbiter }
 import ./input { Input }
 import ./judge
+import ./options { Options }
 import ./recorded
 import ./replay { Incomplete, Replay }
 import ./report
@@ -14,19 +15,6 @@ import ./trace { Entry }
 
 // No answer gets round the checks.
 claim never uses Arbiter except [judge.ask]
-
-// Replays traces through the old interrupt arbiter, and checks every answer.
-data Options {
-  traces: List<cli.File>,  // standard input if there are none
-  answers: Bool,  // print the arbiter's answer at each step
-  strict: Bool,  // refuse a trace unless it has steps, a recorded answer for each, and an end line
-  need_end: Bool,  // refuse a trace unless it has an end line
-  pin: Bool,  // print one trace with the arbiter's answers, and its verdict on standard error
-}
-  where not (pin and answers), "--pin can't be used with --answers",
-    not pin or traces.size <= 1, "--pin takes just one trace"
-
-Options is cli.Cli { traces as "TRACE" }
 
 // From best to worst. The worst outcome of any trace gives the exit code.
 table Outcome | exit_code: u8 {
@@ -147,7 +135,7 @@ fn check_trace(file: cli.File?, options: Options) -> Outcome {
   }
 
   name = system.unquoted_line(if file is some(named) { named.text() } else { "stdin" })
-  var replay = Replay.new(options.strict)
+  var replay = Replay.new(options.demands())
   {
     source = input.open(file?.path())
     source.reader().each_line(line => {
@@ -181,7 +169,7 @@ fn check_trace(file: cli.File?, options: Options) -> Outcome {
     }
 
     source.require_unchanged()
-    replay.finish(needs_end: options.need_end, needs_steps: options.pin)
+    replay.finish()
   } catch e {
     return match e {
       judge.WrongAnswer(wrong) => {

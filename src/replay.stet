@@ -10,12 +10,19 @@ import ./trace_format { has_vector_past_127, hides_a_line, is_blank, spells }
 // A step is a line that has an event. Steps and lines both count from 1.
 pub data Step { number: Size, event: Event, answer: Vector? }
 
-// What a trace lacks, of what was asked of it. `line` is that of the step.
+// What a trace has to contain in order to pass.
+pub data Demands {
+  needs_answers: Bool = false,  // a recorded answer for each step
+  needs_end: Bool = false,
+  needs_steps: Bool = false,
+}
+
+// What a trace lacks, of what was demanded of it. `line` is that of the step.
 pub type Incomplete = unanswered(step: Size, line: Size) | no_end | no_steps
 
 // After a failure, the counts say which line and step it was.
 pub type Replay {
-  is_strict: Bool,
+  pub readonly demands: Demands,
   state: Registers = Registers {},
   pub readonly lines: Size = 0,
   pub readonly steps: Size = 0,
@@ -26,8 +33,8 @@ pub type Replay {
   // The step that each recorded answer so far belongs to.
   answered: ProofOnly<List<Size>> = proof_only([]),
 }
-  // A strict replay never moves on from a step that has no recorded answer.
-  claim if @is_strict {
+  // A replay that needs answers never moves on from a step that has none.
+  claim if @demands.needs_answers {
     every step in 1..@steps { @answered.has(step) }
   }
   claim if @steps > 0 and @unanswered_line is none { @answered.has(@steps) }
@@ -36,7 +43,7 @@ pub spec fn Replay.is_complete(self) -> Bool {
   @steps > 0 and @has_ended and every step in 1..=@steps { @answered.has(step) }
 }
 
-pub fn Replay.new(is_strict: Bool = false) -> Replay { Replay { is_strict } }
+pub fn Replay.new(demands: Demands = Demands {}) -> Replay { Replay { demands } }
 
 // This is only for claims. Those on `apply` say what it changes.
 fn applied(take state: Registers, event: Event) -> Registers {
@@ -46,7 +53,7 @@ fn applied(take state: Registers, event: Event) -> Registers {
 
 // Whether the latest step still needs a recorded answer.
 spec fn owes_answer(replay: Replay) -> Bool {
-  replay.is_strict and replay.unanswered_line is not none
+  replay.demands.needs_answers and replay.unanswered_line is not none
 }
 
 // Returns none if the line has no event. Fails with a trace.BadLine or an Incomplete, or as
@@ -101,7 +108,7 @@ pub fn Replay.feed(edit self, line: [u8]) -> Step? {
   }
 
   // Only a step makes an answer owed, and it's owed for that step's line.
-  claim @is_strict == old @is_strict
+  claim @demands == old @demands
   claim if @steps > old @steps {
     @unanswered_line == @lines
   } else {
@@ -181,21 +188,23 @@ fn Replay.take_step(edit self, event: Event) -> Step {
 }
 
 fn Replay.require_answer(self) {
-  if @is_strict and @unanswered_line is some(line) { fail Incomplete.unanswered(@steps, line) }
+  if @demands.needs_answers and @unanswered_line is some(line) {
+    fail Incomplete.unanswered(@steps, line)
+  }
 }
 
-// Call this when the input has run out. Fails with an Incomplete. A strict replay needs everything.
-pub fn Replay.finish(self, needs_end: Bool, needs_steps: Bool) {
-  claim succeeds
-    == if @is_strict {
-      not owes_answer(self) and @has_ended and @steps > 0
-    } else {
-      (@has_ended or not needs_end) and (@steps > 0 or not needs_steps)
-    }
+// Call this when the input has run out. Fails with an Incomplete unless every demand was met.
+pub fn Replay.finish(self) {
+  claim fails
+    == (owes_answer(self)
+      or (@demands.needs_end and not @has_ended)
+      or (@demands.needs_steps and @steps == 0))
 
-  claim if @is_strict and succeeds { @is_complete() }
+  claim if succeeds and @demands.needs_answers {
+    every step in 1..=@steps { @answered.has(step) }
+  }
 
   @require_answer()
-  if (@is_strict or needs_end) and not @has_ended { fail Incomplete.no_end }
-  if (@is_strict or needs_steps) and @steps == 0 { fail Incomplete.no_steps }
+  if @demands.needs_end and not @has_ended { fail Incomplete.no_end }
+  if @demands.needs_steps and @steps == 0 { fail Incomplete.no_steps }
 }
