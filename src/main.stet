@@ -17,16 +17,20 @@ import ./trace { Entry }
 claim never uses Arbiter except [judge.ask]
 
 // From best to worst. The worst outcome of any trace gives the exit code.
-table Outcome | exit_code: u8 {
-  all_right   | 0
-  wrong       | 1
-  not_checked | 2
-  output_lost | 101
+table Outcome  | exit_code: u8 {
+  passed       | 0
+  wrong_answer | 1
+  no_verdict   | 2  // The trace was refused or couldn't be checked, or the command line was wrong.
+  output_lost  | 101
+}
+
+fn worse(a: Outcome, b: Outcome) -> Outcome {
+  if Int(a) > Int(b) { a } else { b }
 }
 
 fn complain(message: Str) -> Outcome {
   Log.line("arbiter-replay: {system.unquoted_line(message)}")
-  :not_checked
+  :no_verdict
 }
 
 // A pin has standard output to itself.
@@ -38,14 +42,6 @@ fn pin(entry: Entry) { Console.print(trace.line_text(entry)) }
 
 // Writes out what's buffered, and returns whether any output has been lost, now or earlier.
 fn is_output_lost() -> Bool { Stdout.flush() is not :done }
-
-// Left to itself, the runtime would only change an exit code of 0.
-fn unless_output_is_lost(code: u8) -> u8 {
-  if not is_output_lost() { return code }
-
-  io.print_error("The program couldn't write its standard output.")
-  Outcome.output_lost.exit_code
-}
 
 // Whether a line was rejected, a step couldn't be checked, or a trace was incomplete or changed.
 spec fn gave_no_verdict() -> Bool {
@@ -66,23 +62,23 @@ spec fn all_is_written() -> Bool {
 fn check_trace(file: cli.File?, options: Options) -> Outcome {
   // No line is replayed after one that fails, and the verdict says how it failed.
   claim before Replay.feed(_, _) { Replay.feed never failed }
-  claim if result is :all_right { Replay.feed never failed }
-  claim (result is :wrong)
+  claim if result is :passed { Replay.feed never failed }
+  claim (result is :wrong_answer)
     == (Replay.feed failed judge.WrongAnswer(_) or Replay.feed failed recorded.WrongAnswer(_))
-  claim if result is :all_right {
+  claim if result is :passed {
     judge.ask never failed and recorded.check never failed and trace.parse_line never failed
   }
 
-  claim if result is :wrong {
+  claim if result is :wrong_answer {
     judge.ask failed judge.WrongAnswer(_) or recorded.check failed
   }
 
-  claim if gave_no_verdict() { result is :not_checked }
+  claim if gave_no_verdict() { result is :no_verdict }
 
   // A trace passes just when it was read to its end, wasn't found incomplete there, and had no pin
   // lost.
   claim input.open called
-  claim (result is :all_right | :output_lost)
+  claim (result is :passed | :output_lost)
     == (io.Reader.each_line returned _ and Replay.finish returned _)
   claim if result is :output_lost { options.pin and Stdout.flush returned :failed(_) }
 
@@ -92,12 +88,12 @@ fn check_trace(file: cli.File?, options: Options) -> Outcome {
   }
 
   // With --strict, a trace passes only if it has steps, an answer for each, and its end.
-  claim if options.strict and result is :all_right {
+  claim if options.strict and result is :passed {
     any Replay.finish(finished) returned _ { finished.is_complete() }
   }
 
   // With --need-end, it passes only if it has its end.
-  claim if options.need_end and result is :all_right {
+  claim if options.need_end and result is :passed {
     any Replay.finish(finished) returned _ { finished.has_ended }
   }
 
@@ -127,12 +123,10 @@ fn check_trace(file: cli.File?, options: Options) -> Outcome {
 
   // A pin that has lost a line gets no end, and one that has lost anything doesn't pass.
   claim before pin(entry) { entry is not :end or all_is_written() }
-  claim if options.pin and result is :all_right { all_is_written() }
+  claim if options.pin and result is :passed { all_is_written() }
 
   // Otherwise, a pin gets its end just when its trace passes.
-  claim if result is not :output_lost {
-    (pin(:end) called) == (options.pin and result is :all_right)
-  }
+  claim if result is not :output_lost { (pin(:end) called) == (options.pin and result is :passed) }
 
   name = system.unquoted_line(if file is some(named) { named.text() } else { "stdin" })
   var replay = Replay.new(options.demands())
@@ -178,7 +172,7 @@ fn check_trace(file: cli.File?, options: Options) -> Outcome {
           options,
         )
         print_verdict(report.evidence(wrong), options)
-        :wrong
+        :wrong_answer
       }
       recorded.WrongAnswer(wrong) => {
         print_verdict(
@@ -186,7 +180,7 @@ fn check_trace(file: cli.File?, options: Options) -> Outcome {
           options,
         )
         print_verdict(report.recorded_evidence(wrong), options)
-        :wrong
+        :wrong_answer
       }
       judge.NotChecked(_) => complain(
         "{name}:{replay.lines}: step {replay.steps} couldn't be checked. "
@@ -210,32 +204,11 @@ fn check_trace(file: cli.File?, options: Options) -> Outcome {
   }
 
   print_verdict("{name}: {report.summary(replay)}", options)
-  :all_right
+  :passed
 }
 
-fn main() -> u8 {
-  // A wrong answer or a rejected line, in any trace, is never hidden from the exit code.
-  claim if result == 0 {
-    judge.ask never failed and recorded.check never failed and trace.parse_line never failed
-  }
-
-  claim if gave_no_verdict() { result == 2 or result == 101 }
-  claim if result == 1 {
-    judge.ask failed judge.WrongAnswer(_) or recorded.check failed
-  }
-
-  // Nor is a trace that couldn't be read.
-  claim if result == 0 {
-    every check_trace(_, _) returned outcome { outcome is :all_right }
-  }
-
-  // Nor is output that was lost.
-  claim if result <= 2 {
-    all_is_written()
-  } else {
-    result == 101 and Stdout.flush returned :failed(_)
-  }
-
+// Checks the traces that the command line names, and returns the worst of their outcomes.
+fn check_traces() -> Outcome {
   // Each trace is held to the options that were given.
   claim before check_trace(_, used) {
     any cli.read<Options>(_) returned given {
@@ -250,24 +223,60 @@ fn main() -> u8 {
       and if given.traces.is_empty() { check_trace(none, _) called }
   }
 
+  // --help doesn't fail here. It ends the program by itself.
   options = cli.read<Options>("arbiter-replay") catch e {
-    return unless_output_is_lost(cli.report(e))
+    _ = cli.report(e)
+    return :no_verdict
   }
 
-  if options.traces.is_empty() {
-    return unless_output_is_lost(check_trace(none, options).exit_code)
-  }
+  if options.traces.is_empty() { return check_trace(none, options) }
 
-  var worst: u8 = 0
+  var worst = Outcome.passed
   for index, file in options.traces {
     invariant every earlier in 0..index { check_trace(options.traces[earlier], _) called }
-    invariant worst <= 2 or (worst == 101 and Stdout.flush returned :failed(_))
+    invariant if worst is :output_lost { Stdout.flush returned :failed(_) }
 
-    // The prover can find this by itself, but it says why a later trace never lowers the code.
-    invariant if gave_no_verdict() { worst >= 2 }
+    // The prover can find this by itself, but it says why a later trace never hides a refusal.
+    invariant if gave_no_verdict() { worst is :no_verdict | :output_lost }
 
-    worst = max(worst, check_trace(file, options).exit_code)
+    worst = worse(worst, check_trace(file, options))
   }
 
-  unless_output_is_lost(worst)
+  worst
+}
+
+// The claims have the exit codes as README.md gives them, so that they check Outcome's table too.
+fn main() -> u8 {
+  // A wrong answer or a rejected line, in any trace, is never hidden from the exit code.
+  claim if result == 0 {
+    judge.ask never failed and recorded.check never failed and trace.parse_line never failed
+  }
+
+  claim if gave_no_verdict() { result == 2 or result == 101 }
+  claim if result == 1 {
+    judge.ask failed judge.WrongAnswer(_) or recorded.check failed
+  }
+
+  // Nor is a trace that couldn't be read.
+  claim check_traces called
+  claim if result == 0 {
+    every check_trace(_, _) returned outcome { outcome is :passed }
+  }
+
+  // Nor is output that was lost.
+  claim if result <= 2 {
+    all_is_written()
+  } else {
+    result == 101 and Stdout.flush returned :failed(_)
+  }
+
+  var outcome = check_traces()
+
+  // Left to itself, the runtime would only change an exit code of 0.
+  if is_output_lost() {
+    io.print_error("The program couldn't write its standard output.")
+    outcome = :output_lost
+  }
+
+  outcome.exit_code
 }
