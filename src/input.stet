@@ -4,31 +4,42 @@ import system
 
 pub data Changed {}
 
-// A change that keeps both of these can't be seen.
-data Version { size: Int, modified: system.FileTime }
+// Standard input is a `file` too, if it's plainly redirected from one.
+type Source = file(io.File) | stdin_stream
 
-// `file` is none if standard input has to be read as a stream.
-pub type Input { file: io.File?, opened_as: Version? }
+// A change that keeps both the size and the time can't be seen. A pipe or a terminal is
+// `untracked`, since its time changes with each write.
+type Version = tracked(size: Int, modified: system.FileTime) | untracked
+
+pub type Input { source: Source, opened_as: Version }
 
 // Opens standard input if there's no path.
 pub fn open(path: Path?) -> Input {
   file = if path is some(named) { io.open(named) } else { io.open_stdin() }
-  Input { opened_as: version_of(file), file }
+  source: Source = if take file is some(opened) { :file(opened) } else { :stdin_stream }
+  Input { opened_as: source.version(), source }
 }
 
-// Returns none for a pipe or a terminal, whose time changes with each write.
-fn version_of(file: io.File?) -> Version? {
-  // A stream can still come from a file, if that's open for writing too or has been partly read.
-  stat = try if file is some(opened) { opened.stat() } else { io.stat("/dev/stdin") }
-  if stat.kind is :file { Version { size: stat.size, modified: stat.modified } } else { none }
+fn Source.version(self) -> Version {
+  stat = match self {
+    :file(file) => file.stat()
+    // A stream can still come from a file, if that's open for writing too or has been partly read.
+    :stdin_stream => io.stat("/dev/stdin") else return :untracked
+  }
+
+  if stat.kind is :file { :tracked(stat.size, stat.modified) } else { :untracked }
 }
 
-// Call this just once.
+// Call this just once. A second reader would start a file over, and would miss whatever the first
+// had buffered of a stream.
 pub fn Input.reader(self) -> io.Reader {
-  if @file is some(opened) { opened.reader() } else { io.stdin() }
+  match @source {
+    :file(file) => file.reader()
+    :stdin_stream => io.stdin()
+  }
 }
 
 // Fails with Changed if the file's size or time isn't what it was when it was opened.
 pub fn Input.require_unchanged(self) {
-  if @opened_as is not none and version_of(@file) != @opened_as { fail Changed {} }
+  if @opened_as is not :untracked and @source.version() != @opened_as { fail Changed {} }
 }
