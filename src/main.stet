@@ -33,6 +33,11 @@ fn complain(message: Str) -> Outcome {
   :no_verdict
 }
 
+fn blame(verdict: Str, options: Options) -> Outcome {
+  print_verdict(verdict, options)
+  :wrong_answer
+}
+
 // A pin has standard output to itself.
 fn print_verdict(text: Str, options: Options) {
   if options.pin { io.print_error(text) } else { Console.print(text) }
@@ -128,7 +133,7 @@ fn check_trace(file: cli.File?, options: Options) -> Outcome {
   // Otherwise, a pin gets its end just when its trace passes.
   claim if result is not :output_lost { (pin(:end) called) == (options.pin and result is :passed) }
 
-  name = system.unquoted_line(if file is some(named) { named.text() } else { "stdin" })
+  name = report.trace_name(file)
   var replay = Replay.new(options.demands())
   {
     source = input.open(file?.path())
@@ -148,9 +153,7 @@ fn check_trace(file: cli.File?, options: Options) -> Outcome {
       claim before pin(entry) { entry is :step(_) or pin called }
 
       step = replay.feed(line) else return
-      if options.answers {
-        Console.print("step {step.number}: {report.answer_text(step.answer)}")
-      }
+      if options.answers { Console.print(report.step_answer(step)) }
 
       if options.pin {
         pin(:step(step.event))
@@ -166,32 +169,13 @@ fn check_trace(file: cli.File?, options: Options) -> Outcome {
     replay.finish()
   } catch e {
     return match e {
-      judge.WrongAnswer(wrong) => {
-        print_verdict(
-          "{name}:{replay.lines}: the arbiter was wrong at step {replay.steps}",
-          options,
-        )
-        print_verdict(report.evidence(wrong), options)
-        :wrong_answer
-      }
-      recorded.WrongAnswer(wrong) => {
-        print_verdict(
-          "{name}:{replay.lines}: the recorded answer was wrong at step {replay.steps}",
-          options,
-        )
-        print_verdict(report.recorded_evidence(wrong), options)
-        :wrong_answer
-      }
-      judge.NotChecked(_) => complain(
-        "{name}:{replay.lines}: step {replay.steps} couldn't be checked. "
-          + "The machine may be short of memory or open files"
-      )
-      trace.BadLine(bad) => complain("{name}:{replay.lines}: {bad.message}")
-      Incomplete.unanswered(step, line) =>
-        complain("{name}:{line}: step {step} has no recorded answer")
-      Incomplete.no_end => complain("{name}: the trace has no end line")
-      Incomplete.no_steps => complain("{name}: the trace has no steps")
-      input.Changed(_) => complain("{name}: the trace changed while it was being replayed")
+      judge.WrongAnswer(wrong) => blame(report.wrong_arbiter_answer(name, replay, wrong), options)
+      recorded.WrongAnswer(wrong) =>
+        blame(report.wrong_recorded_answer(name, replay, wrong), options)
+      judge.NotChecked(_) => complain(report.not_checked(name, replay))
+      trace.BadLine(bad) => complain(report.bad_line(name, replay, bad))
+      Incomplete(gap) => complain(report.incomplete(name, gap))
+      input.Changed(_) => complain(report.changed(name))
       io.Error(reason) => complain("{reason}")
     }
   }
@@ -203,7 +187,7 @@ fn check_trace(file: cli.File?, options: Options) -> Outcome {
     if is_output_lost() { return :output_lost }
   }
 
-  print_verdict("{name}: {report.summary(replay)}", options)
+  print_verdict(report.passed(name, replay), options)
   :passed
 }
 
@@ -274,7 +258,7 @@ fn main() -> u8 {
 
   // Left to itself, the runtime would only change an exit code of 0.
   if is_output_lost() {
-    io.print_error("The program couldn't write its standard output.")
+    io.print_error(report.output_lost)
     outcome = :output_lost
   }
 

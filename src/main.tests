@@ -885,8 +885,8 @@ test "whichever print is lost, the exit code is 101, and a pin gets no end and n
     with scenarios {
   (command, prints) = each(
     ("half", 1),
-    ("wrong", 2),
-    ("half past wrong", 3),
+    ("wrong", 1),
+    ("half past wrong", 2),
     ("--answers past", 1),
     ("--pin half", 7),
     ("--pin wrong", 2),
@@ -899,6 +899,11 @@ test "whichever print is lost, the exit code is 101, and a pin gets no end and n
     outcome = run_command(command)
     expect outcome.exit_code == 101
     expect not outcome.stdout.lines().has("end") and not outcome.stderr.contains("no wrong answers")
+  })
+
+  // The command has no further print that could be lost.
+  scenarios.run(() => main_losing_print(prints + 1), autostart: false, files: traces, () => {
+    expect run_command(command).exit_code <= 2
   })
 }
 

@@ -1,25 +1,24 @@
-// The wording of answers and verdicts.
-import ./judge { Reply, WrongAnswer }
+// The wording of answers, verdicts and complaints. `name` is always the trace's.
+import cli
+import system
+import ./judge { Reply }
 import ./recorded
 import ./registers { Registers, vector_count }
-import ./replay { Replay }
+import ./replay { Incomplete, Replay, Step }
+import ./trace { BadLine }
 
-pub fn answer_text(answer: Int?) -> Text {
-  if answer is some(number) { "vector {number}" } else { "none" }
+pub const output_lost = "The program couldn't write its standard output."
+
+// Control characters are escaped, so that a name can't add a line to a verdict.
+pub fn trace_name(file: cli.File?) -> LogLine {
+  system.unquoted_line(if file is some(named) { named.text() } else { "stdin" })
 }
 
-fn reply_text(reply: Reply) -> Text {
-  match reply {
-    :answered(answer) => answer_text(answer)
-    :garbled => "neither a number nor none"
-    :crashed => "it crashed"
-    :hung => "it hung"
-  }
-}
+// A line of --answers.
+pub fn step_answer(step: Step) -> Text { "step {step.number}: {answer_text(step.answer)}" }
 
-// What a trace that passed had in it.
-pub fn summary(replay: Replay) -> Text {
-  var text = replay.steps.with_noun("step", "steps")
+pub fn passed(name: LogLine, replay: Replay) -> Text {
+  var text = "{name}: {replay.steps.with_noun("step", "steps")}"
   if replay.recorded_answers > 0 {
     text.add(", {replay.recorded_answers.with_noun("recorded answer", "recorded answers")}")
   }
@@ -27,14 +26,45 @@ pub fn summary(replay: Replay) -> Text {
   text + ", no wrong answers"
 }
 
-pub fn evidence(wrong: WrongAnswer) -> Text {
+pub fn wrong_arbiter_answer(name: LogLine, replay: Replay, wrong: judge.WrongAnswer) -> Text {
+  wrong_answer(name, replay, "the arbiter", arbiter_evidence(wrong))
+}
+
+pub fn wrong_recorded_answer(name: LogLine, replay: Replay, wrong: recorded.WrongAnswer) -> Text {
+  wrong_answer(name, replay, "the recorded answer", recorded_evidence(wrong))
+}
+
+pub fn not_checked(name: LogLine, replay: Replay) -> Text {
+  "{name}:{replay.lines}: step {replay.steps} couldn't be checked. "
+    + "The machine may be short of memory or open files"
+}
+
+pub fn bad_line(name: LogLine, replay: Replay, bad: BadLine) -> Text {
+  "{name}:{replay.lines}: {bad.message}"
+}
+
+pub fn incomplete(name: LogLine, gap: Incomplete) -> Text {
+  match gap {
+    :unanswered(step, line) => "{name}:{line}: step {step} has no recorded answer"
+    :no_end => "{name}: the trace has no end line"
+    :no_steps => "{name}: the trace has no steps"
+  }
+}
+
+pub fn changed(name: LogLine) -> Text { "{name}: the trace changed while it was being replayed" }
+
+fn wrong_answer(name: LogLine, replay: Replay, culprit: Str, evidence: Str) -> Text {
+  "{name}:{replay.lines}: {culprit} was wrong at step {replay.steps}\n{evidence}"
+}
+
+fn arbiter_evidence(wrong: judge.WrongAnswer) -> Text {
   """
     {registers_text(wrong.state)}
     arbiter's answer  {reply_text(wrong.reply)}
     """
 }
 
-pub fn recorded_evidence(wrong: recorded.WrongAnswer) -> Text {
+fn recorded_evidence(wrong: recorded.WrongAnswer) -> Text {
   """
     {registers_text(wrong.state)}
     recorded answer   {answer_text(wrong.answer)}
@@ -60,4 +90,17 @@ fn registers_text(state: Registers) -> Text {
 
   text.add("right answer      {answer_text(judge.right_answer(state))}")
   text
+}
+
+fn reply_text(reply: Reply) -> Text {
+  match reply {
+    :answered(answer) => answer_text(answer)
+    :garbled => "neither a number nor none"
+    :crashed => "it crashed"
+    :hung => "it hung"
+  }
+}
+
+fn answer_text(answer: Int?) -> Text {
+  if answer is some(number) { "vector {number}" } else { "none" }
 }

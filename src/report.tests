@@ -4,7 +4,7 @@ import ./registers { alone }
 test "the evidence has both masks, and the priority of each vector that's in both" {
   state =
     after(request(4, 2) + request(127, 3) + [:raise(alone(0)), :enable(alone(64)), :running(2)])
-  expect evidence(WrongAnswer { state, reply: :answered(255) }) == """
+  expect arbiter_evidence(judge.WrongAnswer { state, reply: :answered(255) }) == """
     pending           0x80000000000000000000000000000011
     enabled           0x80000000000000010000000000000010
     running priority  2
@@ -16,7 +16,7 @@ test "the evidence has both masks, and the priority of each vector that's in bot
 }
 
 test "the evidence says when the arbiter crashed" {
-  expect evidence(WrongAnswer { state: Registers {}, reply: :crashed }) == """
+  expect arbiter_evidence(judge.WrongAnswer { state: Registers {}, reply: :crashed }) == """
     pending           0x00000000000000000000000000000000
     enabled           0x00000000000000000000000000000000
     running priority  0
@@ -32,7 +32,7 @@ fn shows_bit(line: Str, vector: Int) -> Bool {
 }
 
 test "the evidence for any registers can be read back" (state: Registers, answer: Int) {
-  text = evidence(WrongAnswer { state, reply: :answered(answer) })
+  text = arbiter_evidence(judge.WrongAnswer { state, reply: :answered(answer) })
   lines = text.lines()
 
   var rest: List<Text> = ["running priority  {state.running_priority}"]
