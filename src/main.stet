@@ -8,10 +8,12 @@ import ./arbiter { Arbiter }
 import ./input { Input }
 import ./judge
 import ./options { Options }
+import ./output
+import ./pin
 import ./recorded
 import ./replay { Incomplete, Replay }
 import ./report
-import ./trace { Entry }
+import ./trace
 
 // No answer gets round the checks.
 claim never uses Arbiter except [judge.ask]
@@ -43,11 +45,6 @@ fn print_verdict(text: Str, options: Options) {
   if options.pin { io.print_error(text) } else { Console.print(text) }
 }
 
-fn pin(entry: Entry) { Console.print(trace.line_text(entry)) }
-
-// Writes out what's buffered, and returns whether any output has been lost, now or earlier.
-fn is_output_lost() -> Bool { Stdout.flush() is not :done }
-
 // Whether a line was rejected, a step couldn't be checked, or a trace was incomplete or changed.
 spec fn gave_no_verdict() -> Bool {
   trace.parse_line failed
@@ -56,11 +53,6 @@ spec fn gave_no_verdict() -> Bool {
     or Replay.feed failed Incomplete(_)
     or Replay.finish failed
     or Input.require_unchanged failed
-}
-
-// Whether all that has been printed so far has reached standard output.
-spec fn all_is_written() -> Bool {
-  after Console.print(_) returned _ { Stdout.flush returned :done }
 }
 
 // Stops at the trace's first wrong answer, bad line, missing answer or step that can't be checked.
@@ -111,27 +103,13 @@ fn check_trace(file: cli.File?, options: Options) -> Outcome {
       }
   }
 
-  // Only a step that has just passed is pinned, with the answer that was checked. The end is pinned
-  // only when the whole trace has passed.
-  claim before pin(entry) {
-    options.pin and Replay.feed never failed and match entry {
-      :step(event) => last Replay.feed returned some(step) and step.event == event
-      :answer(answer) => last Replay.feed returned some(step) and step.answer == answer
-      :end => Replay.finish returned _
-    }
+  // Nothing is pinned that mayn't be. A pin that has lost anything doesn't pass, and otherwise it
+  // gets its end just when its trace passes.
+  claim before pin.write(entry) { options.pin and pin.may_write(entry) }
+  claim if options.pin and result is :passed { output.all_is_written() }
+  claim if result is not :output_lost {
+    (pin.write(:end) called) == (options.pin and result is :passed)
   }
-
-  // A pin is never finished with no steps, which --strict would refuse.
-  claim before pin(entry) {
-    entry is not :end or any Replay.finish(finished) returned _ { finished.steps > 0 }
-  }
-
-  // A pin that has lost a line gets no end, and one that has lost anything doesn't pass.
-  claim before pin(entry) { entry is not :end or all_is_written() }
-  claim if options.pin and result is :passed { all_is_written() }
-
-  // Otherwise, a pin gets its end just when its trace passes.
-  claim if result is not :output_lost { (pin(:end) called) == (options.pin and result is :passed) }
 
   name = report.trace_name(file)
   var replay = Replay.new(options.demands())
@@ -142,23 +120,15 @@ fn check_trace(file: cli.File?, options: Options) -> Outcome {
       claim Replay.feed.calls.size == 1
       claim before Replay.feed(_, fed) { fed == line }
 
-      // No step is left out of a pin, and its answer comes after it.
+      // Each step is pinned once.
+      claim pin.add_step.calls.size <= 1
       claim after Replay.feed(_, _) returned some(step) {
-        if options.pin {
-          pin(:step(step.event)) called and pin(:answer(step.answer)) called
-        }
+        if options.pin { pin.add_step(step) called }
       }
-
-      claim pin.calls.size <= 2
-      claim before pin(entry) { entry is :step(_) or pin called }
 
       step = replay.feed(line) else return
       if options.answers { Console.print(report.step_answer(step)) }
-
-      if options.pin {
-        pin(:step(step.event))
-        pin(:answer(step.answer))
-      }
+      if options.pin { pin.add_step(step) }
     }) catch problem {
       // A wrong answer or a bad line keeps its report. Anything else may be the change's doing.
       if problem is judge.NotChecked(_) | Incomplete(_) | io.Error(_) { source.require_unchanged() }
@@ -180,12 +150,7 @@ fn check_trace(file: cli.File?, options: Options) -> Outcome {
     }
   }
 
-  if options.pin {
-    // A disk can have room again after losing a line, and the end would then hide the gap.
-    if is_output_lost() { return :output_lost }
-    pin(:end)
-    if is_output_lost() { return :output_lost }
-  }
+  if options.pin and not pin.finish() { return :output_lost }
 
   print_verdict(report.passed(name, replay), options)
   :passed
@@ -249,7 +214,7 @@ fn main() -> u8 {
 
   // Nor is output that was lost.
   claim if result <= 2 {
-    all_is_written()
+    output.all_is_written()
   } else {
     result == 101 and Stdout.flush returned :failed(_)
   }
@@ -257,7 +222,7 @@ fn main() -> u8 {
   var outcome = check_traces()
 
   // Left to itself, the runtime would only change an exit code of 0.
-  if is_output_lost() {
+  if output.is_lost() {
     io.print_error(report.output_lost)
     outcome = :output_lost
   }
