@@ -1,185 +1,94 @@
-// These tests run the real main on a simulated machine.
-import sim
-import system { Stdout }
-import tasks
+// These tests run the whole command.
 import u128 { U128 }
-import server/scenarios { CommandResult, run_command }
-import ./arbiter { Arbiter }
-import ./helpers { Glitch, Slow, TiesGoHigh, model_pick, model_reason }
+import server/scenarios { CommandResult }
+import ./command/machine { on_machine, run, tie, tie_report }
+import ./helpers { model_pick, model_reason }
 import ./registers { Registers }
 
-// Vectors 3 and 70 tie at line 8, which is step 6, and still do at the next step.
-const tie = """
-  # Two devices share a level.
-  priority 3 1
-  enable 3
-  raise 3
+with scenarios
 
-  priority 70 1
-  enable 70
-  raise 70
-  raise 5
-  """
+const complaint_of_128 = "arbiter-replay: raises_128:2: the vector number is past 127\n"
 
-const files: List<(Str, [u8])> = [
-  ("tie", tie),
-  ("half", "priority 70 1\r\nenable 70\r\nraise 70\r\n"),
-  ("past", "raise 127\nraise 128\nnonsense\n"),
-]
-
-const tie_report = """
-  tie:8: the arbiter was wrong at step 6
-  pending           0x00000000000000400000000000000008
-  enabled           0x00000000000000400000000000000008
-  running priority  0
-  requested         vector 3 at priority 1
-  requested         vector 70 at priority 1
-  right answer      vector 3
-  arbiter's answer  vector 70
-
-  """
-
-const past_complaint = "arbiter-replay: past:2: the vector number is past 127\n"
-
-fn with_old_arbiter(scene: fn()) { scenarios.run(main, autostart: false, files: files, scene) }
-
-fn main_with_bug() -> u8 {
-  with Arbiter = TiesGoHigh {} { main() }
-}
-
-fn with_buggy_arbiter(scene: fn()) {
-  sim.allow_panics(1)
-  scenarios.run(main_with_bug, autostart: false, files: files, scene)
-}
-
-test "the old arbiter passes, from files or standard input" with scenarios {
-  with_old_arbiter(() => {
-    expect run_command("tie half") == CommandResult {
-      stdout: "tie: 7 steps, no wrong answers\nhalf: 3 steps, no wrong answers\n",
-    }
-
-    expect run_command("", input: "raise 1")
-      == CommandResult { stdout: "stdin: 1 step, no wrong answers\n" }
-    expect run_command("", input: "")
-      == CommandResult { stdout: "stdin: 0 steps, no wrong answers\n" }
-  })
-}
-
-test "only the first wrong step is printed, with its masks" with scenarios {
-  with_buggy_arbiter(() => {
-    expect run_command("tie") == CommandResult { exit_code: 1, stdout: tie_report }
-  })
-}
-
-fn main_with_glitch() -> u8 {
-  with Arbiter = Glitch(6, 70) { main() }
-}
-
-test "an answer that's wrong only once is the one in the report" with scenarios {
-  sim.allow_panics(1)
-  scenarios.run(main_with_glitch, autostart: false, files: files, () => {
-    expect run_command("tie") == CommandResult { exit_code: 1, stdout: tie_report }
-  })
-}
-
-// A sound arbiter, whose call runs out of memory when the running priority is 99.
-type Starved {}
-
-Starved is Arbiter {
-  fn pick(self, state: Registers) -> Arbiter.pick {
-    if state.running_priority == 99 { return :ok("a ".repeat(1 << 24).words().count()) }
-    :ok(model_pick(state))
+test "the old arbiter passes, from files or standard input" {
+  expect run("tie only_70") == CommandResult {
+    stdout: "tie: 7 steps, no wrong answers\nonly_70: 3 steps, no wrong answers\n",
   }
+
+  expect run("", input: "raise 1") == CommandResult { stdout: "stdin: 1 step, no wrong answers\n" }
+  expect run("", input: "") == CommandResult { stdout: "stdin: 0 steps, no wrong answers\n" }
 }
 
-fn main_short_of_memory() -> u8 {
-  tasks.isolated(limits: tasks.Limits { memory: 16 << 20 }, () => {
-    with Arbiter = Starved {} { main() }
-  }) catch _ {
-    panic("the whole replay was stopped")
-  }
+test "only the first wrong step is printed, with its masks" {
+  expect run("tie", stand_in: :ties_go_high) == CommandResult { exit_code: 1, stdout: tie_report }
 }
 
-test "a call that's stopped from outside leaves its trace unchecked, at any step" with scenarios {
-  sim.allow_panics(1)
+test "an answer that's wrong only once is the one in the report" {
+  expect run("tie", stand_in: :glitch(6, 70)) == CommandResult { exit_code: 1, stdout: tie_report }
+}
+
+test "a call that's stopped from outside leaves its trace unchecked, at any step" {
   step = each(1..=4)
-  trace_text = "raise 1\n".repeat(step - 1) + "running 99\nraise 2\n"
-  scenarios.run(main_short_of_memory, autostart: false, files: files, () => {
-    scenarios.write_file("cut", trace_text)
-    expect run_command("cut half") == CommandResult {
-      exit_code: 2,
-      stdout: "half: 3 steps, no wrong answers\n",
-      stderr: "arbiter-replay: cut:{step}: step {step} couldn't be checked. "
-        + "The machine may be short of memory or open files\n",
-    }
-  })
+  text = "raise 1\n".repeat(step - 1) + "running 99\nraise 2\n"
+  expect run("cut only_70", files: [("cut", text)], stand_in: :short_of_memory) == CommandResult {
+    exit_code: 2,
+    stdout: "only_70: 3 steps, no wrong answers\n",
+    stderr: "arbiter-replay: cut:{step}: step {step} couldn't be checked. "
+      + "The machine may be short of memory or open files\n",
+  }
 }
 
-// If `half` went on from where `tie` stopped, it would have a tie too.
-test "each trace starts from reset, and a good one doesn't hide a wrong one" with scenarios {
-  with_buggy_arbiter(() => {
-    expect run_command("tie half")
-      == CommandResult { exit_code: 1, stdout: tie_report + "half: 3 steps, no wrong answers\n" }
-  })
+// If `only_70` went on from where `tie` stopped, it would have a tie too.
+test "each trace starts from reset, and a good one doesn't hide a wrong one" {
+  expect run("tie only_70", stand_in: :ties_go_high)
+    == CommandResult { exit_code: 1, stdout: tie_report + "only_70: 3 steps, no wrong answers\n" }
 }
 
-test "a vector past 127 ends its trace with no verdict" with scenarios {
-  with_old_arbiter(() => {
-    expect run_command("past") == CommandResult { exit_code: 2, stderr: past_complaint }
-  })
+test "a vector past 127 ends its trace with no verdict" {
+  expect run("raises_128") == CommandResult { exit_code: 2, stderr: complaint_of_128 }
 }
 
-test "a rejected trace doesn't stop the next from being checked" with scenarios {
-  with_buggy_arbiter(() => {
-    expect run_command("past tie")
-      == CommandResult { exit_code: 2, stdout: tie_report, stderr: past_complaint }
-  })
+test "a rejected trace doesn't stop the next from being checked" {
+  expect run("raises_128 tie", stand_in: :ties_go_high)
+    == CommandResult { exit_code: 2, stdout: tie_report, stderr: complaint_of_128 }
 }
 
-test "a rejected trace after a wrong one still gives exit code 2" with scenarios {
-  with_buggy_arbiter(() => {
-    expect run_command("tie past")
-      == CommandResult { exit_code: 2, stdout: tie_report, stderr: past_complaint }
-  })
+test "a rejected trace after a wrong one still gives exit code 2" {
+  expect run("tie raises_128", stand_in: :ties_go_high)
+    == CommandResult { exit_code: 2, stdout: tie_report, stderr: complaint_of_128 }
 }
 
-test "lines are counted however they end, and however long they are" with scenarios {
+test "lines are counted however they end, and however long they are" {
   ending = each("\n", "\r\n")
   start = each("", "\u{feff}")
   long_comment = "raise 1 #{" ".repeat(200_000)}raise 128"
   input = start + ["raise 0", "", long_comment, "# note", "raise 128"].join(ending)
-  with_old_arbiter(() => {
-    expect run_command("--answers", input: input) == CommandResult {
-      exit_code: 2,
-      stdout: "step 1: none\nstep 2: none\n",
-      stderr: "arbiter-replay: stdin:5: the vector number is past 127\n",
-    }
-  })
+  expect run("--answers", input: input) == CommandResult {
+    exit_code: 2,
+    stdout: "step 1: none\nstep 2: none\n",
+    stderr: "arbiter-replay: stdin:5: the vector number is past 127\n",
+  }
 }
 
-test "a trace whose lines end in CR alone doesn't pass as one long comment" with scenarios {
-  with_old_arbiter(() => {
-    expect run_command("", input: "# boot\rraise 1\rraise 128\r") == CommandResult {
-      exit_code: 2,
-      stderr: "arbiter-replay: stdin:1: a line has to end with LF or CR LF, and not CR alone\n",
-    }
-  })
+test "a trace whose lines end in CR alone doesn't pass as one long comment" {
+  expect run("", input: "# boot\rraise 1\rraise 128\r") == CommandResult {
+    exit_code: 2,
+    stderr: "arbiter-replay: stdin:1: a line has to end with LF or CR LF, and not CR alone\n",
+  }
 }
 
-test "a CR alone is rejected at its line, and the next trace may have a byte-order mark"
-    with scenarios {
+test "a CR alone is rejected at its line, and the next trace may have a byte-order mark" {
   traces: List<(Str, Str)> = [
     ("cr", "raise 1\n# boot\rraise 2\n"),
     ("marked", "\u{feff}raise 1\r\n"),
   ]
-  expect replay_files("cr marked", traces) == CommandResult {
+  expect run("cr marked", files: traces) == CommandResult {
     exit_code: 2,
     stdout: "marked: 1 step, no wrong answers\n",
     stderr: "arbiter-replay: cr:2: a line has to end with LF or CR LF, and not CR alone\n",
   }
 }
 
-test "a priority may be any signed 64-bit number, and no larger" with scenarios {
+test "a priority may be any signed 64-bit number, and no larger" {
   input = """
     running -9223372036854775808
     priority 127 -9223372036854775807
@@ -191,39 +100,36 @@ test "a priority may be any signed 64-bit number, and no larger" with scenarios 
 
     """
 
-  with_old_arbiter(() => {
-    expect run_command("--answers", input: input) == CommandResult {
-      exit_code: 2,
-      stdout: "step 1: none\nstep 2: none\nstep 3: none\nstep 4: vector 127\nstep 5: vector 127\n"
-        + "step 6: none\n",
-      stderr: "arbiter-replay: stdin:7: "
-        + "a priority is a decimal number that fits in a signed 64-bit integer\n",
-    }
-  })
+  expect run("--answers", input: input) == CommandResult {
+    exit_code: 2,
+    stdout: "step 1: none\nstep 2: none\nstep 3: none\nstep 4: vector 127\nstep 5: vector 127\n"
+      + "step 6: none\n",
+    stderr: "arbiter-replay: stdin:7: "
+      + "a priority is a decimal number that fits in a signed 64-bit integer\n",
+  }
 }
 
-test "a trace's name can't add a line to its verdict, or write over it" with scenarios {
+test "a trace's name can't add a line to its verdict, or write over it" {
   (control, escaped) = each(("\n", `\x0a`), ("\r", `\x0d`), ("\u{1b}", `\x1b`))
-  with_buggy_arbiter(() => {
-    scenarios.write_file("good{control}", "")
-    scenarios.write_file("{control}tie", tie)
-    expect run_command("'good{control}' '{control}tie'") == CommandResult {
-      exit_code: 1,
-      stdout: "good{escaped}: 0 steps, no wrong answers\n{escaped}{tie_report}",
-    }
-  })
+  outcome = run(
+    "'good{control}' '{control}tie'",
+    files: [("good{control}", ""), ("{control}tie", tie)],
+    stand_in: :ties_go_high,
+  )
+  expect outcome == CommandResult {
+    exit_code: 1,
+    stdout: "good{escaped}: 0 steps, no wrong answers\n{escaped}{tie_report}",
+  }
 }
 
-test "a trace that can't be read doesn't pass" with scenarios {
-  with_old_arbiter(() => {
-    expect run_command("x")
-      == CommandResult { exit_code: 2, stderr: "arbiter-replay: \"x\": no such file or folder\n" }
-  })
+test "a trace that can't be read doesn't pass" {
+  expect run("x")
+    == CommandResult { exit_code: 2, stderr: "arbiter-replay: \"x\": no such file or folder\n" }
 }
 
-test "a trace that can't be read stops no other, and outweighs a wrong answer" with scenarios {
+test "a trace that can't be read stops no other, and outweighs a wrong answer" {
   traces: List<(Str, Str)> = [("wrong", "enable 64\nanswer 64\n"), ("idle", "# nothing yet\n")]
-  expect replay_files("wrong missing idle", traces) == CommandResult {
+  expect run("wrong missing idle", files: traces) == CommandResult {
     exit_code: 2,
     stdout: """
       wrong:2: the recorded answer was wrong at step 1
@@ -240,26 +146,13 @@ test "a trace that can't be read stops no other, and outweighs a wrong answer" w
   }
 }
 
-test "--answers prints each answer up to the wrong one" with scenarios {
-  with_buggy_arbiter(() => {
-    answers = "step 1: none\nstep 2: none\nstep 3: vector 3\nstep 4: vector 3\nstep 5: vector 3\n"
-    expect run_command("--answers tie")
-      == CommandResult { exit_code: 1, stdout: answers + tie_report }
-  })
+test "--answers prints each answer up to the wrong one" {
+  answers = "step 1: none\nstep 2: none\nstep 3: vector 3\nstep 4: vector 3\nstep 5: vector 3\n"
+  expect run("--answers tie", stand_in: :ties_go_high)
+    == CommandResult { exit_code: 1, stdout: answers + tie_report }
 }
 
-// Replays these traces through the old arbiter.
-fn replay_files(command: Str, traces: [(Str, Str)]) -> CommandResult {
-  var outcome = CommandResult {}
-  with_old_arbiter(() => {
-    for (name, text) in traces { scenarios.write_file(name, text) }
-    outcome = run_command(command)
-  })
-
-  outcome
-}
-
-test "recorded answers are counted, and --answers lists only steps" with scenarios {
+test "recorded answers are counted, and --answers lists only steps" {
   input = """
     answer none
     priority 5 2
@@ -274,15 +167,13 @@ test "recorded answers are counted, and --answers lists only steps" with scenari
     # done
     """
 
-  with_old_arbiter(() => {
-    expect run_command("--answers", input: input) == CommandResult {
-      stdout: "step 1: none\nstep 2: none\nstep 3: vector 5\nstep 4: none\n"
-        + "stdin: 4 steps, 4 recorded answers, no wrong answers\n",
-    }
-  })
+  expect run("--answers", input: input) == CommandResult {
+    stdout: "step 1: none\nstep 2: none\nstep 3: vector 5\nstep 4: none\n"
+      + "stdin: 4 steps, 4 recorded answers, no wrong answers\n",
+  }
 }
 
-test "a wrong recorded answer ends its trace, and is reported at its own line" with scenarios {
+test "a wrong recorded answer ends its trace, and is reported at its own line" {
   log = """
     # the replacement
     priority 3 1
@@ -296,7 +187,7 @@ test "a wrong recorded answer ends its trace, and is reported at its own line" w
     raise 200
     """
 
-  expect replay_files("new.trace", [("new.trace", log)]) == CommandResult {
+  expect run("new.trace", files: [("new.trace", log)]) == CommandResult {
     exit_code: 1,
     stdout: """
       new.trace:9: the recorded answer was wrong at step 6
@@ -313,7 +204,7 @@ test "a wrong recorded answer ends its trace, and is reported at its own line" w
   }
 }
 
-test "each other reason is reported, and each trace starts afresh" with scenarios {
+test "each other reason is reported, and each trace starts afresh" {
   traces: List<(Str, Str)> = [
     ("a", "answer 0\n"),
     ("b", "raise 127\nanswer 127\n"),
@@ -327,7 +218,7 @@ test "each other reason is reported, and each trace starts afresh" with scenario
     ("f", "raise 0\nanswer none\n"),
   ]
 
-  expect replay_files("a b c d e f", traces) == CommandResult {
+  expect run("a b c d e f", files: traces) == CommandResult {
     exit_code: 1,
     stdout: """
       a:1: the recorded answer was wrong at step 0
@@ -376,21 +267,20 @@ test "each other reason is reported, and each trace starts afresh" with scenario
   }
 }
 
-test "an arbiter that's wrong is reported before the answer recorded for that step" with scenarios {
-  with_buggy_arbiter(() => {
-    scenarios.write_file("tie", tie.replace("raise 5", each("answer 3", "answer 70")))
-    expect run_command("tie") == CommandResult { exit_code: 1, stdout: tie_report }
-  })
+test "an arbiter that's wrong is reported before the answer recorded for that step" {
+  log = tie.replace("raise 5", each("answer 3", "answer 70"))
+  expect run("log", files: [("log", log)], stand_in: :ties_go_high)
+    == CommandResult { exit_code: 1, stdout: tie_report.replace("tie:", "log:") }
 }
 
-test "an answer past 127 is rejected, and so is one after the end" with scenarios {
+test "an answer past 127 is rejected, and so is one after the end" {
   traces: List<(Str, Str)> = [
     ("wrap", "priority 5 1\nenable 5\nraise 5\nanswer 133\n"),
     ("late", "raise 1\nend\nanswer none\n"),
     ("plain", "raise 1\nend\n"),
   ]
 
-  expect replay_files("wrap late plain", traces) == CommandResult {
+  expect run("wrap late plain", files: traces) == CommandResult {
     exit_code: 2,
     stdout: "plain: 1 step, no wrong answers\n",
     stderr: "arbiter-replay: wrap:4: the vector number is past 127\n"
@@ -398,15 +288,15 @@ test "an answer past 127 is rejected, and so is one after the end" with scenario
   }
 }
 
-test "the complaint about an unknown line lists every kind" with scenarios {
-  expect replay_files("t", [("t", "take 5")]) == CommandResult {
+test "the complaint about an unknown line lists every kind" {
+  expect run("t", files: [("t", "take 5")]) == CommandResult {
     exit_code: 2,
     stderr: "arbiter-replay: t:1: expected raise V, clear V, enable V, disable V, priority V P, "
       + "running P, answer V, answer none or end\n",
   }
 }
 
-test "--strict stops at a step with no answer, and passes only a complete trace" with scenarios {
+test "--strict stops at a step with no answer, and passes only a complete trace" {
   traces: List<(Str, Str)> = [
     ("gap", "raise 1\nanswer none\nenable 1\n# lost\npriority 1 1\nanswer 1\nend\n"),
     ("cut", "raise 1\nanswer none\n"),
@@ -414,7 +304,7 @@ test "--strict stops at a step with no answer, and passes only a complete trace"
     ("whole", "raise 1\nanswer none\nend"),
   ]
 
-  expect replay_files("--strict --answers gap cut bare whole", traces) == CommandResult {
+  expect run("--strict --answers gap cut bare whole", files: traces) == CommandResult {
     exit_code: 2,
     stdout: "step 1: none\nstep 2: none\nstep 1: none\nstep 1: none\n"
       + "whole: 1 step, 1 recorded answer, no wrong answers\n",
@@ -424,7 +314,7 @@ test "--strict stops at a step with no answer, and passes only a complete trace"
   }
 }
 
-test "--strict gives the first complaint that applies" with scenarios {
+test "--strict gives the first complaint that applies" {
   (text, complaint) = each(
     ("", "t: the trace has no end line"),
     ("end", "t: the trace has no steps"),
@@ -436,14 +326,14 @@ test "--strict gives the first complaint that applies" with scenarios {
     ("raise 1\nanswer none\nanswer none\nraise 2\nend", "t:4: step 2 has no recorded answer"),
   )
 
-  expect replay_files("--strict t", [("t", text)])
+  expect run("--strict t", files: [("t", text)])
     == CommandResult { exit_code: 2, stderr: "arbiter-replay: {complaint}\n" }
 }
 
-test "a log that's cut short anywhere doesn't pass --strict" with scenarios {
+test "a log that's cut short anywhere doesn't pass --strict" {
   log = "running -1\nanswer none\nenable 12\nanswer none\nraise 12\nanswer 12\nend"
   size = each(0..log.size)
-  outcome = replay_files("--strict t", [("t", log[..size])])
+  outcome = run("--strict t", files: [("t", log[..size])])
 
   // What's left of `answer 12` can be a wrong answer.
   if log[..size].ends_with("answer 1") {
@@ -454,75 +344,64 @@ test "a log that's cut short anywhere doesn't pass --strict" with scenarios {
   }
 }
 
-test "under --strict, what's left of a cut answer is judged before the end is missed"
-    with scenarios {
+test "under --strict, what's left of a cut answer is judged before the end is missed" {
   input = "running -1\nanswer none\nenable 127\nanswer none\nraise 127\nanswer 12"
-  with_old_arbiter(() => {
-    expect run_command("--strict", input: input) == CommandResult {
-      exit_code: 1,
-      stdout: """
-        stdin:6: the recorded answer was wrong at step 3
-        pending           0x80000000000000000000000000000000
-        enabled           0x80000000000000000000000000000000
-        running priority  -1
-        requested         vector 127 at priority 0
-        right answer      vector 127
-        recorded answer   vector 12
-        why               it isn't pending
+  expect run("--strict", input: input) == CommandResult {
+    exit_code: 1,
+    stdout: """
+      stdin:6: the recorded answer was wrong at step 3
+      pending           0x80000000000000000000000000000000
+      enabled           0x80000000000000000000000000000000
+      running priority  -1
+      requested         vector 127 at priority 0
+      right answer      vector 127
+      recorded answer   vector 12
+      why               it isn't pending
 
-        """,
-    }
-  })
+      """,
+  }
 }
 
-test "under --strict, a bad line after an unanswered step gets its own complaint" with scenarios {
-  with_old_arbiter(() => {
-    expect run_command("--strict", input: "raise 1\nraise 18446744073709551621\nend\n")
-      == CommandResult {
-        exit_code: 2,
-        stderr: "arbiter-replay: stdin:2: the vector number is past 127\n",
-      }
-  })
+test "under --strict, a bad line after an unanswered step gets its own complaint" {
+  expect run("--strict", input: "raise 1\nraise 18446744073709551621\nend\n") == CommandResult {
+    exit_code: 2,
+    stderr: "arbiter-replay: stdin:2: the vector number is past 127\n",
+  }
 }
 
-test "--pin writes each step plainly, with the arbiter's answer and none of the input's"
-    with scenarios {
+test "--pin writes each step plainly, with the arbiter's answer and none of the input's" {
   input =
     "# boot\r\npriority  007 +03\r\n\r\nenable\t7\r\nraise 7 # uart\r\nanswer 7\r\nanswer 7\r\n"
       + "running -02\r\nrunning 3\r\n"
 
-  with_old_arbiter(() => {
-    expect run_command("--pin", input: input) == CommandResult {
-      stdout: "priority 7 3\nanswer none\nenable 7\nanswer none\nraise 7\nanswer 7\n"
-        + "running -2\nanswer 7\nrunning 3\nanswer none\nend\n",
-      stderr: "stdin: 5 steps, 2 recorded answers, no wrong answers\n",
-    }
-  })
+  expect run("--pin", input: input) == CommandResult {
+    stdout: "priority 7 3\nanswer none\nenable 7\nanswer none\nraise 7\nanswer 7\n"
+      + "running -2\nanswer 7\nrunning 3\nanswer none\nend\n",
+    stderr: "stdin: 5 steps, 2 recorded answers, no wrong answers\n",
+  }
 }
 
-test "a finished pin passes --strict, and pins to itself" with scenarios {
+test "a finished pin passes --strict, and pins to itself" {
   pinned = "running -1\nanswer none\nenable 63+:2\nanswer none\nraise 64\nanswer 64\n"
     + "raise 63\nanswer 63\nend\n"
-  expect replay_files("--pin --strict pinned", [("pinned", pinned)]) == CommandResult {
+  expect run("--pin --strict pinned", files: [("pinned", pinned)]) == CommandResult {
     stdout: pinned,
     stderr: "pinned: 4 steps, 4 recorded answers, no wrong answers\n",
   }
 }
 
-test "a trace with no steps isn't pinned" with scenarios {
+test "a trace with no steps isn't pinned" {
   text = each("", "# idle\nanswer none\nend\n")
-  expect replay_files("--pin t", [("t", text)])
+  expect run("--pin t", files: [("t", text)])
     == CommandResult { exit_code: 2, stderr: "arbiter-replay: t: the trace has no steps\n" }
 
-  with_old_arbiter(() => {
-    expect run_command("--pin", input: text)
-      == CommandResult { exit_code: 2, stderr: "arbiter-replay: stdin: the trace has no steps\n" }
-  })
+  expect run("--pin", input: text)
+    == CommandResult { exit_code: 2, stderr: "arbiter-replay: stdin: the trace has no steps\n" }
 }
 
-test "a wrong recorded answer leaves a pin unfinished" with scenarios {
+test "a wrong recorded answer leaves a pin unfinished" {
   log = "running -1\nenable 9\nraise 9\nanswer none\nclear 9\nend\n"
-  expect replay_files("--pin t", [("t", log)]) == CommandResult {
+  expect run("--pin t", files: [("t", log)]) == CommandResult {
     exit_code: 1,
     stdout: "running -1\nanswer none\nenable 9\nanswer none\nraise 9\nanswer 9\n",
     stderr: """
@@ -539,18 +418,16 @@ test "a wrong recorded answer leaves a pin unfinished" with scenarios {
   }
 }
 
-test "the step where the arbiter is wrong isn't pinned" with scenarios {
-  with_buggy_arbiter(() => {
-    expect run_command("--pin tie") == CommandResult {
-      exit_code: 1,
-      stdout: "priority 3 1\nanswer none\nenable 3\nanswer none\nraise 3\nanswer 3\n"
-        + "priority 70 1\nanswer 3\nenable 70\nanswer 3\n",
-      stderr: tie_report,
-    }
-  })
+test "the step where the arbiter is wrong isn't pinned" {
+  expect run("--pin tie", stand_in: :ties_go_high) == CommandResult {
+    exit_code: 1,
+    stdout: "priority 3 1\nanswer none\nenable 3\nanswer none\nraise 3\nanswer 3\n"
+      + "priority 70 1\nanswer 3\nenable 70\nanswer 3\n",
+    stderr: tie_report,
+  }
 }
 
-test "a trace that's rejected or incomplete is pinned with no end" with scenarios {
+test "a trace that's rejected or incomplete is pinned with no end" {
   (options, text, complaint) = each(
     ("--pin", "raise 1\nraise 128", "t:2: the vector number is past 127"),
     (
@@ -562,14 +439,14 @@ test "a trace that's rejected or incomplete is pinned with no end" with scenario
     ("--pin --strict", "raise 1\nanswer none", "t: the trace has no end line"),
   )
 
-  expect replay_files("{options} t", [("t", text)]) == CommandResult {
+  expect run("{options} t", files: [("t", text)]) == CommandResult {
     exit_code: 2,
     stdout: "raise 1\nanswer none\n",
     stderr: "arbiter-replay: {complaint}\n",
   }
 }
 
-test "--pin is refused with --answers or several traces" with scenarios {
+test "--pin is refused with --answers or several traces" {
   (command, complaint) = each(
     ("--pin a b", "--pin takes just one trace"),
     ("a a --pin", "--pin takes just one trace"),
@@ -577,55 +454,48 @@ test "--pin is refused with --answers or several traces" with scenarios {
     ("--answers --pin", "--pin can't be used with --answers"),
   )
 
-  expect replay_files(command, [("a", "raise 1\n"), ("b", "raise 2\n")])
+  expect run(command, files: [("a", "raise 1\n"), ("b", "raise 2\n")])
     == CommandResult { exit_code: 2, stderr: "arbiter-replay: {complaint} (see --help)\n" }
 }
 
-test "--pin with --answers replays nothing from standard input" with scenarios {
-  with_old_arbiter(() => {
-    expect run_command("--pin --answers", input: "raise 1\n") == CommandResult {
-      exit_code: 2,
-      stderr: "arbiter-replay: --pin can't be used with --answers (see --help)\n",
-    }
-  })
+test "--pin with --answers replays nothing from standard input" {
+  expect run("--pin --answers", input: "raise 1\n") == CommandResult {
+    exit_code: 2,
+    stderr: "arbiter-replay: --pin can't be used with --answers (see --help)\n",
+  }
 }
 
-test "under --need-end, a trace that's cut short keeps its pinned steps and gets no end"
-    with scenarios {
-  with_old_arbiter(() => {
-    expect run_command("--pin --need-end", input: "running -1\nenable 0+:12") == CommandResult {
-      exit_code: 2,
-      stdout: "running -1\nanswer none\nenable 0+:12\nanswer none\n",
-      stderr: "arbiter-replay: stdin: the trace has no end line\n",
-    }
+test "under --need-end, a trace that's cut short keeps its pinned steps and gets no end" {
+  expect run("--pin --need-end", input: "running -1\nenable 0+:12") == CommandResult {
+    exit_code: 2,
+    stdout: "running -1\nanswer none\nenable 0+:12\nanswer none\n",
+    stderr: "arbiter-replay: stdin: the trace has no end line\n",
+  }
 
-    whole = "running -1\nenable 0+:128\nraise 127\nend\n# saved\n"
-    expect run_command("--pin --need-end", input: whole) == CommandResult {
-      stdout: "running -1\nanswer none\nenable 0+:128\nanswer none\nraise 127\nanswer 127\nend\n",
-      stderr: "stdin: 3 steps, no wrong answers\n",
-    }
+  whole = "running -1\nenable 0+:128\nraise 127\nend\n# saved\n"
+  expect run("--pin --need-end", input: whole) == CommandResult {
+    stdout: "running -1\nanswer none\nenable 0+:128\nanswer none\nraise 127\nanswer 127\nend\n",
+    stderr: "stdin: 3 steps, no wrong answers\n",
+  }
 
-    expect run_command("--pin --need-end", input: "") == CommandResult {
-      exit_code: 2,
-      stderr: "arbiter-replay: stdin: the trace has no end line\n",
-    }
-  })
+  expect run("--pin --need-end", input: "")
+    == CommandResult { exit_code: 2, stderr: "arbiter-replay: stdin: the trace has no end line\n" }
 }
 
-test "under --need-end, a trace that's cut anywhere isn't a finished pin" with scenarios {
+test "under --need-end, a trace that's cut anywhere isn't a finished pin" {
   text = "running -1\nenable 0+:128 # to the end\nraise 127\nend"
-  outcome = replay_files("--pin --need-end t", [("t", text[..each(0..text.size)])])
+  outcome = run("--pin --need-end t", files: [("t", text[..each(0..text.size)])])
   expect outcome.exit_code == 2 and not outcome.stdout.lines().has("end")
 }
 
-test "--need-end asks for neither steps nor answers" with scenarios {
+test "--need-end asks for neither steps nor answers" {
   traces: List<(Str, Str)> = [
     ("cut", "raise 1\nanswer none\n"),
     ("bare", "end\n"),
     ("whole", "raise 1\nraise 2\nend"),
   ]
 
-  expect replay_files("--need-end --answers cut bare whole", traces) == CommandResult {
+  expect run("--need-end --answers cut bare whole", files: traces) == CommandResult {
     exit_code: 2,
     stdout: "step 1: none\nbare: 0 steps, no wrong answers\n"
       + "step 1: none\nstep 2: none\nwhole: 2 steps, no wrong answers\n",
@@ -633,41 +503,36 @@ test "--need-end asks for neither steps nor answers" with scenarios {
   }
 }
 
-test "--need-end hides neither a wrong answer nor a missing one" with scenarios {
-  with_old_arbiter(() => {
-    expect run_command("--need-end", input: "raise 9\nanswer 9\n") == CommandResult {
-      exit_code: 1,
-      stdout: """
-        stdin:2: the recorded answer was wrong at step 1
-        pending           0x00000000000000000000000000000200
-        enabled           0x00000000000000000000000000000000
-        running priority  0
-        right answer      none
-        recorded answer   vector 9
-        why               it isn't enabled
+test "--need-end hides neither a wrong answer nor a missing one" {
+  expect run("--need-end", input: "raise 9\nanswer 9\n") == CommandResult {
+    exit_code: 1,
+    stdout: """
+      stdin:2: the recorded answer was wrong at step 1
+      pending           0x00000000000000000000000000000200
+      enabled           0x00000000000000000000000000000000
+      running priority  0
+      right answer      none
+      recorded answer   vector 9
+      why               it isn't enabled
 
-        """,
-    }
+      """,
+  }
 
-    expect run_command("--strict --need-end", input: each("raise 1\nend\n", "raise 1\n"))
-      == CommandResult {
-        exit_code: 2,
-        stderr: "arbiter-replay: stdin:1: step 1 has no recorded answer\n",
-      }
-  })
+  expect run("--strict --need-end", input: each("raise 1\nend\n", "raise 1\n")) == CommandResult {
+    exit_code: 2,
+    stderr: "arbiter-replay: stdin:1: step 1 has no recorded answer\n",
+  }
 }
 
-test "a line with a run is one step" with scenarios {
+test "a line with a run is one step" {
   input = "priority 8+:4 3\nenable 8+:4\nraise 7+:6\nclear 8+:3\ndisable 11+:1\n"
-  with_old_arbiter(() => {
-    expect run_command("--answers", input: input) == CommandResult {
-      stdout: "step 1: none\nstep 2: none\nstep 3: vector 8\nstep 4: vector 11\nstep 5: none\n"
-        + "stdin: 5 steps, no wrong answers\n",
-    }
-  })
+  expect run("--answers", input: input) == CommandResult {
+    stdout: "step 1: none\nstep 2: none\nstep 3: vector 8\nstep 4: vector 11\nstep 5: none\n"
+      + "stdin: 5 steps, no wrong answers\n",
+  }
 }
 
-test "a run may cover the whole chip, or cross the middle of a mask" with scenarios {
+test "a run may cover the whole chip, or cross the middle of a mask" {
   input = """
     priority 0+:128 1
     enable 0+:128
@@ -678,23 +543,21 @@ test "a run may cover the whole chip, or cross the middle of a mask" with scenar
     running 2
     """
 
-  with_old_arbiter(() => {
-    expect run_command("--answers", input: input) == CommandResult {
-      stdout: "step 1: none\nstep 2: none\nstep 3: vector 60\nstep 4: vector 64\n"
-        + "step 5: vector 66\nstep 6: vector 67\nstep 7: none\nstdin: 7 steps, no wrong answers\n",
-    }
-  })
+  expect run("--answers", input: input) == CommandResult {
+    stdout: "step 1: none\nstep 2: none\nstep 3: vector 60\nstep 4: vector 64\n"
+      + "step 5: vector 66\nstep 6: vector 67\nstep 7: none\nstdin: 7 steps, no wrong answers\n",
+  }
 }
 
-test "--strict wants one recorded answer for a run" with scenarios {
+test "--strict wants one recorded answer for a run" {
   log = "priority 16+:8 2\nanswer none\nraise 16+:8\nanswer none\nenable 20+:4\nanswer 20\nend\n"
-  expect replay_files("--strict log", [("log", log)])
+  expect run("--strict log", files: [("log", log)])
     == CommandResult { stdout: "log: 3 steps, 3 recorded answers, no wrong answers\n" }
 }
 
-test "a report lists each vector of a run" with scenarios {
+test "a report lists each vector of a run" {
   log = "priority 62+:3 1\nenable 62+:3\nraise 62+:3\nanswer 64\n"
-  expect replay_files("log", [("log", log)]) == CommandResult {
+  expect run("log", files: [("log", log)]) == CommandResult {
     exit_code: 1,
     stdout: """
       log:4: the recorded answer was wrong at step 3
@@ -712,42 +575,36 @@ test "a report lists each vector of a run" with scenarios {
   }
 }
 
-test "--pin keeps a run on one line, and writes a run of one as its vector" with scenarios {
+test "--pin keeps a run on one line, and writes a run of one as its vector" {
   input = "priority  008+:04 +2  # the serial ports\nenable 8+:4\nraise 010+:01\nraise 9+:2\n"
-  with_old_arbiter(() => {
-    expect run_command("--pin", input: input) == CommandResult {
-      stdout: "priority 8+:4 2\nanswer none\nenable 8+:4\nanswer none\nraise 10\nanswer 10\n"
-        + "raise 9+:2\nanswer 9\nend\n",
-      stderr: "stdin: 4 steps, no wrong answers\n",
-    }
-  })
+  expect run("--pin", input: input) == CommandResult {
+    stdout: "priority 8+:4 2\nanswer none\nenable 8+:4\nanswer none\nraise 10\nanswer 10\n"
+      + "raise 9+:2\nanswer 9\nend\n",
+    stderr: "stdin: 4 steps, no wrong answers\n",
+  }
 }
 
 const run_complaint = "a run is V+:N, where N is a decimal number that's at least 1"
 
-test "a run that's empty, or that goes past 127, ends its trace with no verdict" with scenarios {
-  (run, complaint) = each(("8+:0", run_complaint), ("126+:3", "the run goes past vector 127"))
-  with_old_arbiter(() => {
-    expect run_command("--answers", input: "enable 8+:4\nraise {run}\n") == CommandResult {
-      exit_code: 2,
-      stdout: "step 1: none\n",
-      stderr: "arbiter-replay: stdin:2: {complaint}\n",
-    }
-  })
+test "a run that's empty, or that goes past 127, ends its trace with no verdict" {
+  (vectors, complaint) = each(("8+:0", run_complaint), ("126+:3", "the run goes past vector 127"))
+  expect run("--answers", input: "enable 8+:4\nraise {vectors}\n") == CommandResult {
+    exit_code: 2,
+    stdout: "step 1: none\n",
+    stderr: "arbiter-replay: stdin:2: {complaint}\n",
+  }
 }
 
-test "a run may end at vector 127, but one that goes further is rejected whole" with scenarios {
+test "a run may end at vector 127, but one that goes further is rejected whole" {
   input = "running -1\nenable 126+:2\nraise 126+:2\nclear 126+:3\nclear 126\n"
-  with_old_arbiter(() => {
-    expect run_command("--answers", input: input) == CommandResult {
-      exit_code: 2,
-      stdout: "step 1: none\nstep 2: none\nstep 3: vector 126\n",
-      stderr: "arbiter-replay: stdin:4: the run goes past vector 127\n",
-    }
-  })
+  expect run("--answers", input: input) == CommandResult {
+    exit_code: 2,
+    stdout: "step 1: none\nstep 2: none\nstep 3: vector 126\n",
+    stderr: "arbiter-replay: stdin:4: the run goes past vector 127\n",
+  }
 }
 
-test "a run that's miswritten is rejected like any bad line" with scenarios {
+test "a run that's miswritten is rejected like any bad line" {
   traces: List<(Str, Str)> = [
     ("a", "raise 8+:\n"),
     ("b", "raise 8 +:4\n"),
@@ -755,7 +612,7 @@ test "a run that's miswritten is rejected like any bad line" with scenarios {
     ("d", "raise 8+:4\n"),
   ]
 
-  expect replay_files("a b c d", traces) == CommandResult {
+  expect run("a b c d", files: traces) == CommandResult {
     exit_code: 2,
     stdout: "d: 1 step, no wrong answers\n",
     stderr: "arbiter-replay: a:1: {run_complaint}\n"
@@ -765,22 +622,15 @@ test "a run that's miswritten is rejected like any bad line" with scenarios {
   }
 }
 
-test "a recorded answer can't be a run, even a run of the right vector alone" with scenarios {
-  with_old_arbiter(() => {
-    expect run_command("", input: "priority 5 1\nenable 5\nraise 5\nanswer 5+:1\n")
-      == CommandResult {
-        exit_code: 2,
-        stderr: "arbiter-replay: stdin:4: a vector is a decimal number from 0 to 127\n",
-      }
-  })
-}
-
-fn main_at_a_step_a_second() -> u8 {
-  with Arbiter = Slow { delay: 1s } { main() }
+test "a recorded answer can't be a run, even a run of the right vector alone" {
+  expect run("", input: "priority 5 1\nenable 5\nraise 5\nanswer 5+:1\n") == CommandResult {
+    exit_code: 2,
+    stderr: "arbiter-replay: stdin:4: a vector is a decimal number from 0 to 127\n",
+  }
 }
 
 // Runs the command on a file t that holds `text`, and gives t new contents during that step.
-fn replay_changing(
+fn run_while_changing(
   command: Str,
   text: Str,
   step: Int,
@@ -788,25 +638,20 @@ fn replay_changing(
   keeps_time: Bool = false,
 ) -> CommandResult {
   var outcome = CommandResult {}
-  scenarios.run(
-    main_at_a_step_a_second,
-    autostart: false,
-    files: files + [("t", text.bytes)],
-    () => {
-      process = scenarios.start_command(command)
-      scenarios.wait(1s * step - 500ms)
-      scenarios.main_host().edit_disk(disk => {
-        if keeps_time {
-          disk.files["t"] = copy new_text.bytes
-        } else {
-          disk.write_file("t", new_text)
-        }
-      })
+  on_machine([("t", text)], :slow_arbiter(1s), () => {
+    process = scenarios.start_command(command)
+    scenarios.wait(1s * step - 500ms)
+    scenarios.main_host().edit_disk(disk => {
+      if keeps_time {
+        disk.files["t"] = copy new_text.bytes
+      } else {
+        disk.write_file("t", new_text)
+      }
+    })
 
-      exit_code = process.wait_for_exit(1m) else panic("the replay didn't end")
-      outcome = CommandResult { exit_code, stdout: process.stdout(), stderr: process.stderr() }
-    },
-  )
+    exit_code = process.wait_for_exit(1m) else panic("the replay didn't end")
+    outcome = CommandResult { exit_code, stdout: process.stdout(), stderr: process.stderr() }
+  })
 
   outcome
 }
@@ -822,89 +667,60 @@ test "a trace whose size or time changes at any step gets no verdict and no end"
   old_size: CommentSize,
   new_size: CommentSize?,
   keeps_time: Bool,
-) with scenarios {
+) {
   steps = "raise 1\nanswer none\n".repeat(3)
   text = "{steps}end #{"a".repeat(old_size)}"
   new_text = "{steps}end #{"b".repeat(new_size else old_size)}"
   (command, stdout) = each(
-    ("t half", "half: 3 steps, no wrong answers\n"),
+    ("t only_70", "only_70: 3 steps, no wrong answers\n"),
     ("--strict t", ""),
     ("--pin t", steps[..]),
   )
 
-  expect replay_changing(command, text, step, new_text, keeps_time and new_text.size != text.size)
-    == CommandResult { exit_code: 2, stdout, stderr: changed_complaint }
+  expect run_while_changing(
+    command,
+    text,
+    step,
+    new_text,
+    keeps_time and new_text.size != text.size,
+  ) == CommandResult { exit_code: 2, stdout, stderr: changed_complaint }
 }
 
-test "a change is reported in place of what --strict finds missing" with scenarios {
+test "a change is reported in place of what --strict finds missing" {
   text = each("raise 1\n", "raise 1\nraise 2\n", "raise 1\nanswer none\n")
-  expect replay_changing("--strict t", text, 1, "{text}end\n")
+  expect run_while_changing("--strict t", text, 1, "{text}end\n")
     == CommandResult { exit_code: 2, stderr: changed_complaint }
 }
 
-test "a wrong answer or a bad line keeps its report, though its trace has changed" with scenarios {
+test "a wrong answer or a bad line keeps its report, though its trace has changed" {
   (line, exit_code, report) = each(
     ("answer 7", 1, "t:2: the recorded answer was wrong at step 1\n"),
     ("raise 128", 2, "arbiter-replay: t:2: the vector number is past 127\n"),
   )
 
-  outcome = replay_changing("t", "raise 1\n{line}\n", 1, "")
+  outcome = run_while_changing("t", "raise 1\n{line}\n", 1, "")
   expect outcome.exit_code == exit_code and (outcome.stdout + outcome.stderr).starts_with(report)
   expect not outcome.stderr.contains("changed")
 }
 
-// Standard output on a disk that's full for just one print, counting from 1.
-shared type LosesPrint { lost: Int, prints: Int = 0 }
-
-LosesPrint is Console {
-  fn print(edit self, text: Str) {
-    @prints += 1
-    if @prints != @lost { Console.print(text) }
-  }
-
-  fn line(edit self, _line: LogLine) { panic("not used") }
-}
-
-LosesPrint is Stdout {
-  fn flush(self) -> Stdout.flush {
-    if @prints >= @lost { :failed(:full) } else { :done }
-  }
-
-  fn write(self, _data: [u8]) { panic("not used") }
-
-  fn write_unbuffered(self, _data: [u8], _more_ms: Int) -> Stdout.write_unbuffered {
-    panic("not used")
-  }
-}
-
-fn main_losing_print(lost: Int) -> u8 {
-  with Console, Stdout = LosesPrint { lost } { main() }
-}
-
-test "whichever print is lost, the exit code is 101, and a pin gets no end and no verdict"
-    with scenarios {
+test "whichever print is lost, the exit code is 101, and a pin gets no end and no verdict" {
   (command, prints) = each(
-    ("half", 1),
+    ("only_70", 1),
     ("wrong", 1),
-    ("half past wrong", 2),
-    ("--answers past", 1),
-    ("--pin half", 7),
+    ("only_70 raises_128 wrong", 2),
+    ("--answers raises_128", 1),
+    ("--pin only_70", 7),
     ("--pin wrong", 2),
-    ("--pin past", 2),
+    ("--pin raises_128", 2),
   )
 
-  lost = each(1..=prints)
-  traces = files + [("wrong", "raise 1\nanswer 1\n".bytes)]
-  scenarios.run(() => main_losing_print(lost), autostart: false, files: traces, () => {
-    outcome = run_command(command)
-    expect outcome.exit_code == 101
-    expect not outcome.stdout.lines().has("end") and not outcome.stderr.contains("no wrong answers")
-  })
+  files: List<(Str, Str)> = [("wrong", "raise 1\nanswer 1\n")]
+  outcome = run(command, files: files, stand_in: :loses_print(each(1..=prints)))
+  expect outcome.exit_code == 101
+  expect not outcome.stdout.lines().has("end") and not outcome.stderr.contains("no wrong answers")
 
   // The command has no further print that could be lost.
-  scenarios.run(() => main_losing_print(prints + 1), autostart: false, files: traces, () => {
-    expect run_command(command).exit_code <= 2
-  })
+  expect run(command, files: files, stand_in: :loses_print(prints + 1)).exit_code <= 2
 }
 
 // Generated traces use a few vectors, at the edges of each half of a mask, so that they compete.
@@ -970,7 +786,7 @@ fn opening_lines() -> List<Line> {
   lines
 }
 
-test "a generated trace gets the model's answers" (drawn: List<Line>) with scenarios {
+test "a generated trace gets the model's answers" (drawn: List<Line>) {
   lines = opening_lines() + drawn
   var model = Registers {}, expected = ""
   for index, line in lines {
@@ -982,17 +798,14 @@ test "a generated trace gets the model's answers" (drawn: List<Line>) with scena
   expected.add("stdin: {lines.size} steps, no wrong answers\n")
 
   input = lines.map(line => line.text()).join("\n")
-  with_old_arbiter(() => {
-    expect run_command("--answers", input: input) == CommandResult { stdout: expected }
-  })
+  expect run("--answers", input: input) == CommandResult { stdout: expected }
 }
 
 fn answer_line(answer: Int?) -> Text {
   if answer is some(vector) { "answer {vector}" } else { "answer none" }
 }
 
-test "a generated trace's pin passes --strict, and pins to itself" (drawn: List<Line>)
-    with scenarios {
+test "a generated trace's pin passes --strict, and pins to itself" (drawn: List<Line>) {
   lines = opening_lines() + drawn
   var model = Registers {}, pinned = ""
   for line in lines {
@@ -1004,12 +817,9 @@ test "a generated trace's pin passes --strict, and pins to itself" (drawn: List<
 
   input = lines.map(line => line.text()).join("\n")
   verdict = "stdin: {lines.size} steps, {lines.size} recorded answers, no wrong answers\n"
-  with_old_arbiter(() => {
-    expect run_command("--pin", input: input).stdout == pinned
-    expect run_command("--strict", input: pinned) == CommandResult { stdout: verdict }
-    expect run_command("--pin --strict", input: pinned)
-      == CommandResult { stdout: pinned, stderr: verdict }
-  })
+  expect run("--pin", input: input).stdout == pinned
+  expect run("--strict", input: pinned) == CommandResult { stdout: verdict }
+  expect run("--pin --strict", input: pinned) == CommandResult { stdout: pinned, stderr: verdict }
 }
 
 // A part of a generated log.
@@ -1106,7 +916,7 @@ test "a generated log gets the model's verdict and pin" (
   has_opening: Bool,
   is_strict: Bool,
   needs_end: Bool,
-) with scenarios {
+) {
   opening = if has_opening { opening_lines().map(line => Piece.answered_step(line)) } else { [] }
   var model = LogModel { is_strict, needs_end }
   verdict = model.replay(opening + drawn) catch early { early }
@@ -1115,18 +925,16 @@ test "a generated log gets the model's verdict and pin" (
   if is_strict { command.add(" --strict") }
   if needs_end { command.add(" --need-end") }
 
-  with_old_arbiter(() => {
-    outcome = run_command(command, input: model.lines.join("\n"))
-    expect outcome.exit_code == verdict.exit_code and outcome.stdout == model.pinned
-    if outcome.stdout.lines().has("end") {
-      expect run_command("--strict", input: outcome.stdout).exit_code == 0
-    }
+  outcome = run(command, input: model.lines.join("\n"))
+  expect outcome.exit_code == verdict.exit_code and outcome.stdout == model.pinned
+  if outcome.stdout.lines().has("end") {
+    expect run("--strict", input: outcome.stdout).exit_code == 0
+  }
 
-    if model.why is some(why) {
-      expect outcome.stderr.starts_with("{verdict.line}\n")
-      expect outcome.stderr.ends_with("\nwhy               {why}\n")
-    } else {
-      expect outcome.stderr == "{verdict.line}\n"
-    }
-  })
+  if model.why is some(why) {
+    expect outcome.stderr.starts_with("{verdict.line}\n")
+    expect outcome.stderr.ends_with("\nwhy               {why}\n")
+  } else {
+    expect outcome.stderr == "{verdict.line}\n"
+  }
 }
