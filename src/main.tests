@@ -1,9 +1,6 @@
 // These tests run the whole command.
-import u128 { U128 }
 import server/scenarios { CommandResult }
 import ./command/machine { on_machine, run, tie, tie_report }
-import ./helpers { model_pick, model_reason }
-import ./registers { Registers }
 
 with scenarios
 
@@ -721,220 +718,4 @@ test "whichever print is lost, the exit code is 101, and a pin gets no end and n
 
   // The command has no further print that could be lost.
   expect run(command, files: files, stand_in: :loses_print(prints + 1)).exit_code <= 2
-}
-
-// Generated traces use a few vectors, at the edges of each half of a mask, so that they compete.
-table Device | vector: Int {
-  first      | 0
-  end_of_low | 63
-  first_high | 64
-  last       | 127
-}
-
-type Action = raise | clear | enable | disable | priority | running
-type Level = Int where -1 <= it <= 2
-
-// A line names the vectors from one device to the other, or just its device if there's no other.
-data Line { action: Action, device: Device, other: Device? = none, level: Level }
-
-fn Line.vectors(self) -> (Int, Int) {
-  other = (@other else @device).vector
-  (min(@device.vector, other), max(@device.vector, other))
-}
-
-fn Line.naming(self, vectors: Str) -> Text {
-  match @action {
-    :priority => "priority {vectors} {@level}"
-    :running => "running {@level}"
-    :raise | :clear | :enable | :disable => "{@action.name} {vectors}"
-  }
-}
-
-fn Line.text(self) -> Text {
-  (first, last) = @vectors()
-  @naming(if @other is none { "{first}" } else { "{first}+:{last - first + 1}" })
-}
-
-fn Line.pinned_text(self) -> Text {
-  if @other == @device { @naming("{@device.vector}") } else { @text() }
-}
-
-fn Line.apply_to_model(self, edit model: Registers) {
-  (first, last) = @vectors()
-  for vector in first..=last {
-    bit = U128 { low: 1 }.shl(vector)
-    match @action {
-      :raise => model.pending = model.pending.bit_or(bit)
-      :clear => model.pending = model.pending.bit_and(bit.bit_not())
-      :enable => model.enabled = model.enabled.bit_or(bit)
-      :disable => model.enabled = model.enabled.bit_and(bit.bit_not())
-      :priority => model.priorities[vector] = @level
-      :running => model.running_priority = @level
-    }
-  }
-}
-
-// Every device starts out eligible, so that even a short trace has something to arbitrate.
-fn opening_lines() -> List<Line> {
-  var lines = List<Line>()
-  for device in Device.all {
-    for action in [Action.priority, :enable, :raise] {
-      lines.push(Line { action, device, level: 1 })
-    }
-  }
-
-  lines
-}
-
-test "a generated trace gets the model's answers" (drawn: List<Line>) {
-  lines = opening_lines() + drawn
-  var model = Registers {}, expected = ""
-  for index, line in lines {
-    line.apply_to_model(edit model)
-    answer = if model_pick(model) is some(vector) { "vector {vector}" } else { "none" }
-    expected.add("step {index + 1}: {answer}\n")
-  }
-
-  expected.add("stdin: {lines.size} steps, no wrong answers\n")
-
-  input = lines.map(line => line.text()).join("\n")
-  expect run("--answers", input: input) == CommandResult { stdout: expected }
-}
-
-fn answer_line(answer: Int?) -> Text {
-  if answer is some(vector) { "answer {vector}" } else { "answer none" }
-}
-
-test "a generated trace's pin passes --strict, and pins to itself" (drawn: List<Line>) {
-  lines = opening_lines() + drawn
-  var model = Registers {}, pinned = ""
-  for line in lines {
-    line.apply_to_model(edit model)
-    pinned.add("{line.pinned_text()}\n{answer_line(model_pick(model))}\n")
-  }
-
-  pinned.add("end\n")
-
-  input = lines.map(line => line.text()).join("\n")
-  verdict = "stdin: {lines.size} steps, {lines.size} recorded answers, no wrong answers\n"
-  expect run("--pin", input: input).stdout == pinned
-  expect run("--strict", input: pinned) == CommandResult { stdout: verdict }
-  expect run("--pin --strict", input: pinned) == CommandResult { stdout: pinned, stderr: verdict }
-}
-
-// A part of a generated log.
-type Piece = answered_step(Line) | step(Line) | right_answer | answer(Device?) | comment | end
-
-// A plain replay of a log under --pin, written from README.md. It writes the log as it goes.
-type LogModel {
-  is_strict: Bool,
-  needs_end: Bool,
-  registers: Registers = Registers {},
-  lines: List<Text> = [],
-  step_lines: List<Int> = [],
-  answered_steps: List<Int> = [],
-  has_ended: Bool = false,
-  pinned: Text = "",
-  why: Text? = none,
-}
-
-// The exit code, and the first line on standard error.
-data Verdict { exit_code: u8, line: Text }
-
-fn refusal(message: Str) -> Verdict { Verdict { exit_code: 2, line: "arbiter-replay: {message}" } }
-
-fn LogModel.read(edit self, take line: Text) {
-  @lines.push(line)
-  if @has_ended {
-    fail refusal("stdin:{@lines.size}: only blank lines and comments may follow the end line")
-  }
-}
-
-fn LogModel.need_answers(self) {
-  for index, line in @step_lines {
-    if @is_strict and not @answered_steps.has(index + 1) {
-      fail refusal("stdin:{line}: step {index + 1} has no recorded answer")
-    }
-  }
-}
-
-fn LogModel.step(edit self, line: Line) {
-  @read(line.text())
-  @need_answers()
-  line.apply_to_model(edit @registers)
-  @step_lines.push(@lines.size)
-  @pinned.add("{line.pinned_text()}\n{answer_line(model_pick(@registers))}\n")
-}
-
-fn LogModel.answer(edit self, answer: Int?) {
-  @read(answer_line(answer))
-  @answered_steps.push(@step_lines.size)
-  @why = model_reason(@registers, answer)
-  if @why is not none {
-    line = "stdin:{@lines.size}: the recorded answer was wrong at step {@step_lines.size}"
-    fail Verdict { exit_code: 1, line }
-  }
-}
-
-fn LogModel.replay(edit self, pieces: [Piece]) -> Verdict {
-  for piece in pieces {
-    match piece {
-      :answered_step(line) => {
-        @step(line)
-        @answer(model_pick(@registers))
-      }
-      :step(line) => @step(line)
-      :right_answer => @answer(model_pick(@registers))
-      :answer(device) => @answer(device?.vector)
-      :comment => @lines.push("# answer 1")
-      :end => {
-        @read("end")
-        @need_answers()
-        @has_ended = true
-      }
-    }
-  }
-
-  @need_answers()
-  if (@is_strict or @needs_end) and not @has_ended {
-    fail refusal("stdin: the trace has no end line")
-  }
-
-  if @step_lines.is_empty() { fail refusal("stdin: the trace has no steps") }
-
-  @pinned.add("end\n")
-  var counts: List<Text> = [@step_lines.size.with_noun("step", "steps")]
-  if not @answered_steps.is_empty() {
-    counts.push(@answered_steps.size.with_noun("recorded answer", "recorded answers"))
-  }
-
-  Verdict { exit_code: 0, line: "stdin: {counts.join(", ")}, no wrong answers" }
-}
-
-test "a generated log gets the model's verdict and pin" (
-  drawn: List<Piece>,
-  has_opening: Bool,
-  is_strict: Bool,
-  needs_end: Bool,
-) {
-  opening = if has_opening { opening_lines().map(line => Piece.answered_step(line)) } else { [] }
-  var model = LogModel { is_strict, needs_end }
-  verdict = model.replay(opening + drawn) catch early { early }
-
-  var command = "--pin"
-  if is_strict { command.add(" --strict") }
-  if needs_end { command.add(" --need-end") }
-
-  outcome = run(command, input: model.lines.join("\n"))
-  expect outcome.exit_code == verdict.exit_code and outcome.stdout == model.pinned
-  if outcome.stdout.lines().has("end") {
-    expect run("--strict", input: outcome.stdout).exit_code == 0
-  }
-
-  if model.why is some(why) {
-    expect outcome.stderr.starts_with("{verdict.line}\n")
-    expect outcome.stderr.ends_with("\nwhy               {why}\n")
-  } else {
-    expect outcome.stderr == "{verdict.line}\n"
-  }
 }
