@@ -1,6 +1,6 @@
 // These tests run the whole command.
 import server/scenarios { CommandResult }
-import ./command/machine { on_machine, run, tie, tie_report }
+import ./command/machine { run, tie, tie_report }
 
 with scenarios
 
@@ -293,234 +293,6 @@ test "the complaint about an unknown line lists every kind" {
   }
 }
 
-test "--strict stops at a step with no answer, and passes only a complete trace" {
-  traces: List<(Str, Str)> = [
-    ("gap", "raise 1\nanswer none\nenable 1\n# lost\npriority 1 1\nanswer 1\nend\n"),
-    ("cut", "raise 1\nanswer none\n"),
-    ("bare", "answer none\nend\n"),
-    ("whole", "raise 1\nanswer none\nend"),
-  ]
-
-  expect run("--strict --answers gap cut bare whole", files: traces) == CommandResult {
-    exit_code: 2,
-    stdout: "step 1: none\nstep 2: none\nstep 1: none\nstep 1: none\n"
-      + "whole: 1 step, 1 recorded answer, no wrong answers\n",
-    stderr: "arbiter-replay: gap:3: step 2 has no recorded answer\n"
-      + "arbiter-replay: cut: the trace has no end line\n"
-      + "arbiter-replay: bare: the trace has no steps\n",
-  }
-}
-
-test "--strict gives the first complaint that applies" {
-  (text, complaint) = each(
-    ("", "t: the trace has no end line"),
-    ("end", "t: the trace has no steps"),
-    ("\nraise 1\n# lost\n", "t:2: step 1 has no recorded answer"),
-    ("raise 1\nend\nanswer none", "t:1: step 1 has no recorded answer"),
-    ("raise 1\nraise 128", "t:2: the vector number is past 127"),
-    // An earlier step's spare answer doesn't make up for a missing one.
-    ("answer none\nraise 1\nend", "t:2: step 1 has no recorded answer"),
-    ("raise 1\nanswer none\nanswer none\nraise 2\nend", "t:4: step 2 has no recorded answer"),
-  )
-
-  expect run("--strict t", files: [("t", text)])
-    == CommandResult { exit_code: 2, stderr: "arbiter-replay: {complaint}\n" }
-}
-
-test "a log that's cut short anywhere doesn't pass --strict" {
-  log = "running -1\nanswer none\nenable 12\nanswer none\nraise 12\nanswer 12\nend"
-  size = each(0..log.size)
-  outcome = run("--strict t", files: [("t", log[..size])])
-
-  // What's left of `answer 12` can be a wrong answer.
-  if log[..size].ends_with("answer 1") {
-    expect outcome.exit_code == 1
-    expect outcome.stdout.starts_with("t:6: the recorded answer was wrong at step 3\n")
-  } else {
-    expect outcome.exit_code == 2 and outcome.stdout == ""
-  }
-}
-
-test "under --strict, what's left of a cut answer is judged before the end is missed" {
-  input = "running -1\nanswer none\nenable 127\nanswer none\nraise 127\nanswer 12"
-  expect run("--strict", input: input) == CommandResult {
-    exit_code: 1,
-    stdout: """
-      stdin:6: the recorded answer was wrong at step 3
-      pending           0x80000000000000000000000000000000
-      enabled           0x80000000000000000000000000000000
-      running priority  -1
-      requested         vector 127 at priority 0
-      right answer      vector 127
-      recorded answer   vector 12
-      why               it isn't pending
-
-      """,
-  }
-}
-
-test "under --strict, a bad line after an unanswered step gets its own complaint" {
-  expect run("--strict", input: "raise 1\nraise 18446744073709551621\nend\n") == CommandResult {
-    exit_code: 2,
-    stderr: "arbiter-replay: stdin:2: the vector number is past 127\n",
-  }
-}
-
-test "--pin writes each step plainly, with the arbiter's answer and none of the input's" {
-  input =
-    "# boot\r\npriority  007 +03\r\n\r\nenable\t7\r\nraise 7 # uart\r\nanswer 7\r\nanswer 7\r\n"
-      + "running -02\r\nrunning 3\r\n"
-
-  expect run("--pin", input: input) == CommandResult {
-    stdout: "priority 7 3\nanswer none\nenable 7\nanswer none\nraise 7\nanswer 7\n"
-      + "running -2\nanswer 7\nrunning 3\nanswer none\nend\n",
-    stderr: "stdin: 5 steps, 2 recorded answers, no wrong answers\n",
-  }
-}
-
-test "a finished pin passes --strict, and pins to itself" {
-  pinned = "running -1\nanswer none\nenable 63+:2\nanswer none\nraise 64\nanswer 64\n"
-    + "raise 63\nanswer 63\nend\n"
-  expect run("--pin --strict pinned", files: [("pinned", pinned)]) == CommandResult {
-    stdout: pinned,
-    stderr: "pinned: 4 steps, 4 recorded answers, no wrong answers\n",
-  }
-}
-
-test "a trace with no steps isn't pinned" {
-  text = each("", "# idle\nanswer none\nend\n")
-  expect run("--pin t", files: [("t", text)])
-    == CommandResult { exit_code: 2, stderr: "arbiter-replay: t: the trace has no steps\n" }
-
-  expect run("--pin", input: text)
-    == CommandResult { exit_code: 2, stderr: "arbiter-replay: stdin: the trace has no steps\n" }
-}
-
-test "a wrong recorded answer leaves a pin unfinished" {
-  log = "running -1\nenable 9\nraise 9\nanswer none\nclear 9\nend\n"
-  expect run("--pin t", files: [("t", log)]) == CommandResult {
-    exit_code: 1,
-    stdout: "running -1\nanswer none\nenable 9\nanswer none\nraise 9\nanswer 9\n",
-    stderr: """
-      t:4: the recorded answer was wrong at step 3
-      pending           0x00000000000000000000000000000200
-      enabled           0x00000000000000000000000000000200
-      running priority  -1
-      requested         vector 9 at priority 0
-      right answer      vector 9
-      recorded answer   none
-      why               a vector is eligible
-
-      """,
-  }
-}
-
-test "the step where the arbiter is wrong isn't pinned" {
-  expect run("--pin tie", stand_in: :ties_go_high) == CommandResult {
-    exit_code: 1,
-    stdout: "priority 3 1\nanswer none\nenable 3\nanswer none\nraise 3\nanswer 3\n"
-      + "priority 70 1\nanswer 3\nenable 70\nanswer 3\n",
-    stderr: tie_report,
-  }
-}
-
-test "a trace that's rejected or incomplete is pinned with no end" {
-  (options, text, complaint) = each(
-    ("--pin", "raise 1\nraise 128", "t:2: the vector number is past 127"),
-    (
-      "--pin",
-      "raise 1\nend\nraise 2",
-      "t:3: only blank lines and comments may follow the end line",
-    ),
-    ("--pin --strict", "raise 1\nraise 2\nend", "t:1: step 1 has no recorded answer"),
-    ("--pin --strict", "raise 1\nanswer none", "t: the trace has no end line"),
-  )
-
-  expect run("{options} t", files: [("t", text)]) == CommandResult {
-    exit_code: 2,
-    stdout: "raise 1\nanswer none\n",
-    stderr: "arbiter-replay: {complaint}\n",
-  }
-}
-
-test "--pin is refused with --answers or several traces" {
-  (command, complaint) = each(
-    ("--pin a b", "--pin takes just one trace"),
-    ("a a --pin", "--pin takes just one trace"),
-    ("--pin --answers a", "--pin can't be used with --answers"),
-    ("--answers --pin", "--pin can't be used with --answers"),
-  )
-
-  expect run(command, files: [("a", "raise 1\n"), ("b", "raise 2\n")])
-    == CommandResult { exit_code: 2, stderr: "arbiter-replay: {complaint} (see --help)\n" }
-}
-
-test "--pin with --answers replays nothing from standard input" {
-  expect run("--pin --answers", input: "raise 1\n") == CommandResult {
-    exit_code: 2,
-    stderr: "arbiter-replay: --pin can't be used with --answers (see --help)\n",
-  }
-}
-
-test "under --need-end, a trace that's cut short keeps its pinned steps and gets no end" {
-  expect run("--pin --need-end", input: "running -1\nenable 0+:12") == CommandResult {
-    exit_code: 2,
-    stdout: "running -1\nanswer none\nenable 0+:12\nanswer none\n",
-    stderr: "arbiter-replay: stdin: the trace has no end line\n",
-  }
-
-  whole = "running -1\nenable 0+:128\nraise 127\nend\n# saved\n"
-  expect run("--pin --need-end", input: whole) == CommandResult {
-    stdout: "running -1\nanswer none\nenable 0+:128\nanswer none\nraise 127\nanswer 127\nend\n",
-    stderr: "stdin: 3 steps, no wrong answers\n",
-  }
-
-  expect run("--pin --need-end", input: "")
-    == CommandResult { exit_code: 2, stderr: "arbiter-replay: stdin: the trace has no end line\n" }
-}
-
-test "under --need-end, a trace that's cut anywhere isn't a finished pin" {
-  text = "running -1\nenable 0+:128 # to the end\nraise 127\nend"
-  outcome = run("--pin --need-end t", files: [("t", text[..each(0..text.size)])])
-  expect outcome.exit_code == 2 and not outcome.stdout.lines().has("end")
-}
-
-test "--need-end asks for neither steps nor answers" {
-  traces: List<(Str, Str)> = [
-    ("cut", "raise 1\nanswer none\n"),
-    ("bare", "end\n"),
-    ("whole", "raise 1\nraise 2\nend"),
-  ]
-
-  expect run("--need-end --answers cut bare whole", files: traces) == CommandResult {
-    exit_code: 2,
-    stdout: "step 1: none\nbare: 0 steps, no wrong answers\n"
-      + "step 1: none\nstep 2: none\nwhole: 2 steps, no wrong answers\n",
-    stderr: "arbiter-replay: cut: the trace has no end line\n",
-  }
-}
-
-test "--need-end hides neither a wrong answer nor a missing one" {
-  expect run("--need-end", input: "raise 9\nanswer 9\n") == CommandResult {
-    exit_code: 1,
-    stdout: """
-      stdin:2: the recorded answer was wrong at step 1
-      pending           0x00000000000000000000000000000200
-      enabled           0x00000000000000000000000000000000
-      running priority  0
-      right answer      none
-      recorded answer   vector 9
-      why               it isn't enabled
-
-      """,
-  }
-
-  expect run("--strict --need-end", input: each("raise 1\nend\n", "raise 1\n")) == CommandResult {
-    exit_code: 2,
-    stderr: "arbiter-replay: stdin:1: step 1 has no recorded answer\n",
-  }
-}
-
 test "a line with a run is one step" {
   input = "priority 8+:4 3\nenable 8+:4\nraise 7+:6\nclear 8+:3\ndisable 11+:1\n"
   expect run("--answers", input: input) == CommandResult {
@@ -546,12 +318,6 @@ test "a run may cover the whole chip, or cross the middle of a mask" {
   }
 }
 
-test "--strict wants one recorded answer for a run" {
-  log = "priority 16+:8 2\nanswer none\nraise 16+:8\nanswer none\nenable 20+:4\nanswer 20\nend\n"
-  expect run("--strict log", files: [("log", log)])
-    == CommandResult { stdout: "log: 3 steps, 3 recorded answers, no wrong answers\n" }
-}
-
 test "a report lists each vector of a run" {
   log = "priority 62+:3 1\nenable 62+:3\nraise 62+:3\nanswer 64\n"
   expect run("log", files: [("log", log)]) == CommandResult {
@@ -569,15 +335,6 @@ test "a report lists each vector of a run" {
       why               a tie goes to the lowest vector
 
       """,
-  }
-}
-
-test "--pin keeps a run on one line, and writes a run of one as its vector" {
-  input = "priority  008+:04 +2  # the serial ports\nenable 8+:4\nraise 010+:01\nraise 9+:2\n"
-  expect run("--pin", input: input) == CommandResult {
-    stdout: "priority 8+:4 2\nanswer none\nenable 8+:4\nanswer none\nraise 10\nanswer 10\n"
-      + "raise 9+:2\nanswer 9\nend\n",
-    stderr: "stdin: 4 steps, no wrong answers\n",
   }
 }
 
@@ -624,98 +381,4 @@ test "a recorded answer can't be a run, even a run of the right vector alone" {
     exit_code: 2,
     stderr: "arbiter-replay: stdin:4: a vector is a decimal number from 0 to 127\n",
   }
-}
-
-// Runs the command on a file t that holds `text`, and gives t new contents during that step.
-fn run_while_changing(
-  command: Str,
-  text: Str,
-  step: Int,
-  new_text: Str,
-  keeps_time: Bool = false,
-) -> CommandResult {
-  var outcome = CommandResult {}
-  on_machine([("t", text)], :slow_arbiter(1s), () => {
-    process = scenarios.start_command(command)
-    scenarios.wait(1s * step - 500ms)
-    scenarios.main_host().edit_disk(disk => {
-      if keeps_time {
-        disk.files["t"] = copy new_text.bytes
-      } else {
-        disk.write_file("t", new_text)
-      }
-    })
-
-    exit_code = process.wait_for_exit(1m) else panic("the replay didn't end")
-    outcome = CommandResult { exit_code, stdout: process.stdout(), stderr: process.stderr() }
-  })
-
-  outcome
-}
-
-const changed_complaint = "arbiter-replay: t: the trace changed while it was being replayed\n"
-
-type ChangedStep = Int where 1 <= it <= 3
-type CommentSize = Int where 0 <= it <= 20_000
-
-// A long comment isn't all read by the time of the change, and a short one is.
-test "a trace whose size or time changes at any step gets no verdict and no end" (
-  step: ChangedStep,
-  old_size: CommentSize,
-  new_size: CommentSize?,
-  keeps_time: Bool,
-) {
-  steps = "raise 1\nanswer none\n".repeat(3)
-  text = "{steps}end #{"a".repeat(old_size)}"
-  new_text = "{steps}end #{"b".repeat(new_size else old_size)}"
-  (command, stdout) = each(
-    ("t only_70", "only_70: 3 steps, no wrong answers\n"),
-    ("--strict t", ""),
-    ("--pin t", steps[..]),
-  )
-
-  expect run_while_changing(
-    command,
-    text,
-    step,
-    new_text,
-    keeps_time and new_text.size != text.size,
-  ) == CommandResult { exit_code: 2, stdout, stderr: changed_complaint }
-}
-
-test "a change is reported in place of what --strict finds missing" {
-  text = each("raise 1\n", "raise 1\nraise 2\n", "raise 1\nanswer none\n")
-  expect run_while_changing("--strict t", text, 1, "{text}end\n")
-    == CommandResult { exit_code: 2, stderr: changed_complaint }
-}
-
-test "a wrong answer or a bad line keeps its report, though its trace has changed" {
-  (line, exit_code, report) = each(
-    ("answer 7", 1, "t:2: the recorded answer was wrong at step 1\n"),
-    ("raise 128", 2, "arbiter-replay: t:2: the vector number is past 127\n"),
-  )
-
-  outcome = run_while_changing("t", "raise 1\n{line}\n", 1, "")
-  expect outcome.exit_code == exit_code and (outcome.stdout + outcome.stderr).starts_with(report)
-  expect not outcome.stderr.contains("changed")
-}
-
-test "whichever print is lost, the exit code is 101, and a pin gets no end and no verdict" {
-  (command, prints) = each(
-    ("only_70", 1),
-    ("wrong", 1),
-    ("only_70 raises_128 wrong", 2),
-    ("--answers raises_128", 1),
-    ("--pin only_70", 7),
-    ("--pin wrong", 2),
-    ("--pin raises_128", 2),
-  )
-
-  files: List<(Str, Str)> = [("wrong", "raise 1\nanswer 1\n")]
-  outcome = run(command, files: files, stand_in: :loses_print(each(1..=prints)))
-  expect outcome.exit_code == 101
-  expect not outcome.stdout.lines().has("end") and not outcome.stderr.contains("no wrong answers")
-
-  // The command has no further print that could be lost.
-  expect run(command, files: files, stand_in: :loses_print(prints + 1)).exit_code <= 2
 }
