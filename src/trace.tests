@@ -33,13 +33,17 @@ test "text after a CR is rejected, but a CR at the end isn't" {
   expect parse_line("raise 1{each("\r", "\r\r", " # note\r ")}") == :step(:raise(alone(1)))
 }
 
-// Tries each line that names a vector.
-fn line_naming(vector: Str) -> Text {
-  each("raise V", "clear V", "enable V", "disable V", "priority V 1", "answer V")
-    .replace("V", vector)
+// The lines that take a run in place of V, and all those that take a vector there.
+const run_forms: List<Text> = ["raise V", "clear V", "enable V", "disable V", "priority V 1"]
+const vector_forms: List<Text> = run_forms + ["answer V"]
+
+fn parse_form(form: Str, in_place_of_v: Str) -> Entry? {
+  parse_line(form.replace("V", in_place_of_v))
 }
 
-test "every vector is accepted" { expect parse_line(line_naming("{each(0..128)}")) is not none }
+test "every vector is accepted" {
+  expect parse_form(each(vector_forms), "{each(0..128)}") is not none
+}
 
 // After 128, these are what would wrap to vector 5 in 7, 8, 32, 64 and 128 bits.
 test "a vector past 127 is rejected" {
@@ -52,12 +56,12 @@ test "a vector past 127 is rejected" {
     "340282366920938463463374607431768211461",
   )
 
-  expect parse_line(line_naming(vector)) fails BadLine.vector_too_large
+  expect parse_form(each(vector_forms), vector) fails BadLine.vector_too_large
 }
 
 test "a vector is only decimal digits" {
   vector = each("-1", "-0", "+5", "0x10", "5.0", "1_0", "five")
-  expect parse_line(line_naming(vector)) fails BadLine.not_a_vector
+  expect parse_form(each(vector_forms), vector) fails BadLine.not_a_vector
 }
 
 test "a run is read in place of a vector" {
@@ -69,24 +73,17 @@ test "a run is read in place of a vector" {
   expect parse_line("priority 8+:4 +3") == :step(:priority(run, 3))
 }
 
-// Tries each line that takes a run, with V in its place.
-fn form_with_run() -> Str {
-  each("raise V", "clear V", "enable V", "disable V", "priority V 1")
-}
-
-fn line_with_run(run: Str) -> Text { form_with_run().replace("V", run) }
-
 test "a run of one is its vector alone" {
-  form = form_with_run()
+  form = each(run_forms)
   vector = each(0..128)
-  expect parse_line(form.replace("V", "{vector}+:1")) == parse_line(form.replace("V", "{vector}"))
+  expect parse_form(form, "{vector}+:1") == parse_form(form, "{vector}")
 }
 
 test "a run may end at vector 127, and no later" {
-  form = form_with_run()
+  form = each(run_forms)
   first = each(0..128)
-  expect parse_line(form.replace("V", "{first}+:{128 - first}")) is not none
-  expect parse_line(form.replace("V", "{first}+:{129 - first}")) fails BadLine.run_too_long
+  expect parse_form(form, "{first}+:{128 - first}") is not none
+  expect parse_form(form, "{first}+:{129 - first}") fails BadLine.run_too_long
 }
 
 // These are what would wrap to a run of 4 in 7, 8, 32, 64 and 128 bits, and what would overflow
@@ -101,23 +98,23 @@ test "a run that's far too long, or that starts past 127, is rejected" {
     "9223372036854775807",
   )
 
-  form = form_with_run()
-  expect parse_line(form.replace("V", "8+:{number}")) fails BadLine.run_too_long
-  expect parse_line(form.replace("V", "{number}+:1")) fails BadLine.vector_too_large
+  form = each(run_forms)
+  expect parse_form(form, "8+:{number}") fails BadLine.run_too_long
+  expect parse_form(form, "{number}+:1") fails BadLine.vector_too_large
 }
 
 test "a run's length is only decimal digits, and at least 1" {
   size = each("", "0", "000", "+4", "-4", "0x4", "4.0", ":4", "4+:2", "four")
-  expect parse_line(line_with_run("8+:{size}")) fails BadLine.not_a_run
+  expect parse_form(each(run_forms), "8+:{size}") fails BadLine.not_a_run
 }
 
 test "a run that's written any other way is rejected" {
   run = each("+:4", "+8+:4", "-8+:4", "8+", "8+4", "8:4", "8-:4", "8:+4", "8++:4", "none+:4")
-  expect parse_line(line_with_run(run)) fails BadLine.not_a_vector
+  expect parse_form(each(run_forms), run) fails BadLine.not_a_vector
 }
 
 test "a run has no spaces" {
-  expect parse_line(line_with_run(each("8 +:4", "8+ :4", "8+: 4"))) fails BadLine.unknown_event
+  expect parse_form(each(run_forms), each("8 +:4", "8+ :4", "8+: 4")) fails BadLine.unknown_event
   expect parse_line("priority 8+: 4") fails BadLine.not_a_run
   expect parse_line("priority 8 +:4") fails BadLine.not_a_priority
 }
