@@ -3,13 +3,14 @@
 # at the step where it strikes. A stand-in written in Stet couldn't crash a process or write over
 # its arguments. This runs in an empty folder.
 set -eu
+. "$(dirname "$0")/helpers.sh"
 
 project=$(dirname "$0")/..
 mkdir src
 cp "$project/package.stet" .
 cp "$project"/src/*.stet src
 sed 's/arbiter_pick/sound_pick/' "$project/src/arbiter.c" | cat - "$project/test/faults.c" > src/arbiter.c
-stet build > build.log 2>&1 || { cat build.log; exit 1; }
+expect_exit 0 stet build
 
 # Vectors 3 and 70 tie, so 3 is the right answer from step 3 on.
 cat > sound <<'END'
@@ -29,13 +30,8 @@ write_trace() {
 # Replays `faulty` and then `sound`, and expects the exit code $1 and the output on standard input.
 # The second trace shows that the arbiter can still be asked, even after its process has died.
 expect_replay() {
-  code=0
-  timeout 30 tmp/main faulty sound < /dev/null > out 2> err || code=$?
-  if ! diff - out || [ "$code" != "$1" ]; then
-    echo "expected exit code $1, and got $code, for this trace:"
-    cat faulty err
-    exit 1
-  fi
+  expect_exit "$1" timeout 30 tmp/main faulty sound < /dev/null
+  diff - out || { cat faulty; fail 'the trace above got the wrong output'; }
 }
 
 # Expects fault number $1 to be reported at step 8, with $2 as what the arbiter did.
@@ -86,9 +82,7 @@ expect_passes 8              # SCRIBBLE_AFTER_PICKING, which mustn't reach the n
 # A pin stops before the step where the C crashes or answers wrongly, and has no end.
 for fault in 1 4; do
   write_trace $fault 70
-  code=0
-  timeout 30 tmp/main --pin faulty < /dev/null > out 2> err || code=$?
-  test $code = 1
+  expect_exit 1 timeout 30 tmp/main --pin faulty < /dev/null
   grep -q '^faulty:8: the arbiter was wrong at step 8$' err
   head -n 7 faulty | awk '{ print; print (NR < 3 ? "answer none" : "answer 3") }' | diff - out
 done
@@ -118,15 +112,12 @@ awk 'BEGIN {
     }
   }
 }'
-stet build --dev -o dev/main > build.log 2>&1 || { cat build.log; exit 1; }
+expect_exit 0 stet build --dev -o dev/main
 for build in tmp dev; do
-  code=0
-  $build/main busy told/* < /dev/null > $build.out 2> err || code=$?
-  passed=$(for state in 0 1 2 3 4 5; do grep -c "^told/$state.*no wrong" $build.out || true; done)
-  if [ $code != 1 ] || [ "$(echo $passed)" != '1 1 1 1 1 1' ]; then
-    echo "$build/main: exit code $code, and the answers that passed for each state:" $passed
-    exit 1
-  fi
+  expect_exit 1 $build/main busy told/* < /dev/null
+  passed=$(for state in 0 1 2 3 4 5; do grep -c "^told/$state.*no wrong" out || true; done)
+  [ "$(echo $passed)" = '1 1 1 1 1 1' ] || fail "the answers that passed for each state were $(echo $passed)"
+  mv out $build.out
 done
 diff tmp.out dev.out
 
@@ -136,9 +127,7 @@ diff tmp.out dev.out
   yes 'clear 9' | head -n 99999
   printf 'priority 70 1\nenable 70\nraise 70\n'
 } > long
-code=0
-stet run -- --pin long < /dev/null > out 2> err || code=$?
-test $code = 1 || { echo "stet run: expected exit code 1, and got $code"; cat err; exit 1; }
+expect_exit 1 stet run -- --pin long < /dev/null
 grep -q '^long:100003: the arbiter was wrong at step 100003$' err
 head -n 100002 long | awk '{ print; print "answer none" }' | cmp - out
 

@@ -1,18 +1,7 @@
 #!/bin/sh
 # Runs the built program, $PROGRAM, with the real C arbiter. It runs in an empty folder.
 set -eu
-
-# Runs a command, saves what it prints in the files out and err, and checks its exit code.
-expect_exit() {
-  expected_code=$1
-  shift
-  code=0
-  "$@" > out 2> err || code=$?
-  if [ "$code" != "$expected_code" ]; then
-    echo "$*: expected exit code $expected_code, but got $code: $(cat err)"
-    exit 1
-  fi
-}
+. "$(dirname "$0")/helpers.sh"
 
 cp "$(dirname "$0")/../traces/nested.trace" .
 expect_exit 0 "$PROGRAM" --answers nested.trace
@@ -40,18 +29,17 @@ test ! -s out
 # However few files may be open, a sound arbiter passes or gets no verdict at all. The number that's
 # needed varies a little from run to run.
 for limit in $(seq 8 32); do
-  code=0
-  sh -c 'ulimit -n "$0" && exec "$@"' "$limit" "$PROGRAM" nested.trace nested.trace \
-    > out 2> "err.$limit" || code=$?
-  case "$code $(cat out)" in
+  record sh -c 'ulimit -n "$0" && exec "$@"' "$limit" "$PROGRAM" nested.trace nested.trace > out
+  cp err "err.$limit"
+  case "$(cat code) $(cat out)" in
     "0 $(printf 'nested.trace: 13 steps, no wrong answers\n%.0s' 1 2)" | "2 ") ;;
-    *) echo "exit code $code with $limit open files:"; cat out "err.$limit"; exit 1 ;;
+    *) fail "exit code $(cat code) with $limit open files" ;;
   esac
 done
 
 # Some limit lets the program start but not call the arbiter, and the highest is enough.
 grep -q "^arbiter-replay: nested.trace:2: step 1 couldn't be checked" err.*
-test "$code" = 0
+expect_code 0
 
 # A long trace of random events, over all 128 vectors.
 awk 'BEGIN {
@@ -73,10 +61,7 @@ mv out pinned
 grep -v '^answer\|^end$' pinned | cmp - long
 expect_exit 0 "$PROGRAM" --pin --strict pinned
 cmp out pinned
-
-# A development build adds a note of its own here, that the guards are slow on so long a trace.
-grep -v '^note: Testing a .guarded claim' err > verdict
-echo 'pinned: 300,000 steps, 300,000 recorded answers, no wrong answers' | diff - verdict
+expect_error 'pinned: 300,000 steps, 300,000 recorded answers, no wrong answers'
 
 # Every run that fits, for each kind of line. The lines are already plain, so a pin copies them.
 awk 'BEGIN {
@@ -112,6 +97,6 @@ echo 'raise 1' | expect_exit 101 sh -c '"$PROGRAM" --pin > /dev/full'
 echo "The program couldn't write its standard output." | diff - err
 
 # A closed pipe still ends the program quietly.
-{ "$PROGRAM" --pin runs 2> err || echo $? > code; } | head -n 1 > out
-echo 141 | diff - code
-if grep -v '^note: Testing a .guarded claim' err; then exit 1; fi
+record "$PROGRAM" --pin runs | head -n 1 > out
+expect_code 141
+expect_error
