@@ -7,6 +7,7 @@
 #include <string.h>
 #include <unistd.h>
 
+// The script finds each number here by its name, so keep them written out, one to a line.
 enum Fault {
   CRASH = 1,
   ABORT = 2,

@@ -1,7 +1,9 @@
 #!/bin/sh
-# Builds a copy of the program whose C has the faults in faults.c, and checks that each is reported
-# at the step where it strikes. A stand-in written in Stet couldn't crash a process or write over
-# its arguments. This runs in an empty folder.
+# Builds a copy of the program whose C has the faults in faults.c. A stand-in written in Stet couldn't
+# crash a process or write over its arguments. This runs in an empty folder, and checks that:
+# - each fault is reported at the step where it strikes, and isn't pinned
+# - a development build, which skips most guards on a long trace, still catches every wrong answer
+# - a slow arbiter isn't blamed for the time that the replay spends suspended
 set -eu
 . "$(dirname "$0")/helpers.sh"
 
@@ -22,9 +24,18 @@ enable 70
 raise 70
 END
 
-# Writes a trace whose step 8 turns on fault number $1. $2 is the number for ANSWER_AS_TOLD.
+# Prints the trace line that turns on the fault that faults.c calls $1.
+turn_on() {
+  number=$(sed -n "s/^  $1 = \([0-9]*\),.*/\1/p" "$project/test/faults.c")
+  echo "priority 126 ${number:?faults.c has no $1}"
+}
+
+# Prints the trace line that sets the answer for ANSWER_AS_TOLD.
+tell() { echo "priority 125 $1"; }
+
+# Writes a trace whose step 8 turns on the fault $1. $2 is the answer for ANSWER_AS_TOLD.
 write_trace() {
-  { cat sound; printf 'priority 125 %s\npriority 126 %s\nraise 5\n' "$2" "$1"; } > faulty
+  { cat sound; tell "$2"; turn_on "$1"; echo 'raise 5'; } > faulty
 }
 
 # Replays `faulty` and then `sound`, and expects the exit code $1 and the output on standard input.
@@ -34,7 +45,8 @@ expect_replay() {
   diff - out || { cat faulty; fail 'the trace above got the wrong output'; }
 }
 
-# Expects fault number $1 to be reported at step 8, with $2 as what the arbiter did.
+# Expects the fault $1 to be reported at step 8, with $2 as what the arbiter did. $3 is the answer
+# for ANSWER_AS_TOLD.
 expect_caught() {
   write_trace "$1" "${3:-0}"
   expect_replay 1 <<END
@@ -58,29 +70,29 @@ sound: 6 steps, no wrong answers
 END
 }
 
-expect_caught 1 'it crashed'  # CRASH
-expect_caught 2 'it crashed'  # ABORT
-expect_caught 3 'it crashed'  # EXIT_WITH_ZERO
-expect_caught 9 'it hung'     # SPIN
-expect_caught 10 'it hung'    # BLOCK
+expect_caught CRASH 'it crashed'
+expect_caught ABORT 'it crashed'
+expect_caught EXIT_WITH_ZERO 'it crashed'
+expect_caught SPIN 'it hung'
+expect_caught BLOCK 'it hung'
 if grep 'still running' err; then exit 1; fi  # No hung call is left behind.
 
-expect_caught 12 'neither a number nor none'  # GARBLE
+expect_caught GARBLE 'neither a number nor none'
 
-# ANSWER_AS_TOLD. From 131 on, each number would wrap to the right answer in 7, 8, 32 or 63 bits.
-expect_passes 4 3
-for number in 70 4 128 -1 131 -125 259 4294967299 -9223372036854775805; do
-  expect_caught 4 "vector $number" "$number"
+# From 131 on, each number would wrap to the right answer in 7, 8, 32 or 63 bits.
+expect_passes ANSWER_AS_TOLD 3
+for answer in 70 4 128 -1 131 -125 259 4294967299 -9223372036854775805; do
+  expect_caught ANSWER_AS_TOLD "vector $answer" "$answer"
 done
 
 # The answer is judged on the trace's registers, and the report shows those, whatever C did to its own.
-expect_caught 5 'vector 70'  # FORGE_PRIORITY
-expect_caught 6 none         # FORGE_PENDING
-expect_caught 7 none         # FORGE_RUNNING_PRIORITY
-expect_passes 8              # SCRIBBLE_AFTER_PICKING, which mustn't reach the next step
+expect_caught FORGE_PRIORITY 'vector 70'
+expect_caught FORGE_PENDING none
+expect_caught FORGE_RUNNING_PRIORITY none
+expect_passes SCRIBBLE_AFTER_PICKING  # What it writes mustn't reach the next step.
 
 # A pin stops before the step where the C crashes or answers wrongly, and has no end.
-for fault in 1 4; do
+for fault in CRASH ANSWER_AS_TOLD; do
   write_trace $fault 70
   expect_exit 1 timeout 30 tmp/main --pin faulty < /dev/null
   grep -q '^faulty:8: the arbiter was wrong at step 8$' err
@@ -94,7 +106,9 @@ done
   yes "$(printf 'raise 127\nclear 127')" | head -n 200000
 } > busy
 mkdir told
-awk 'BEGIN {
+as_told=$(turn_on ANSWER_AS_TOLD)
+none=$(turn_on ANSWER_NONE)
+awk -v tell="$(tell %d)" -v as_told="$as_told" -v none="$none" 'BEGIN {
   srand(1)
   for (state = 0; state < 6; state++) {
     lines = "running " (state == 0 ? 2 : int(rand() * 2)) "\n"
@@ -107,7 +121,7 @@ awk 'BEGIN {
     # The last answer stands for none.
     for (answer = 0; answer <= 128; answer++) {
       file = "told/" state "." answer
-      printf "%spriority 125 %d\npriority 126 %d\n", lines, answer, (answer < 128 ? 4 : 14) > file
+      print lines sprintf(tell, answer) "\n" (answer < 128 ? as_told : none) > file
       close(file)
     }
   }
@@ -116,14 +130,14 @@ expect_exit 0 stet build --dev -o dev/main
 for build in tmp dev; do
   expect_exit 1 $build/main busy told/* < /dev/null
   passed=$(for state in 0 1 2 3 4 5; do grep -c "^told/$state.*no wrong" out || true; done)
-  [ "$(echo $passed)" = '1 1 1 1 1 1' ] || fail "the answers that passed for each state were $(echo $passed)"
+  [ "$(echo $passed)" = '1 1 1 1 1 1' ] || fail "answers passed in each state: $(echo $passed)"
   mv out $build.out
 done
 diff tmp.out dev.out
 
-# IGNORE_HIGH_BANK, late in a trace that's pinned straight from the source.
+# A fault that only shows late in a trace, which is pinned straight from the source.
 {
-  echo 'priority 126 13'
+  turn_on IGNORE_HIGH_BANK
   yes 'clear 9' | head -n 99999
   printf 'priority 70 1\nenable 70\nraise 70\n'
 } > long
@@ -131,9 +145,9 @@ expect_exit 1 stet run -- --pin long < /dev/null
 grep -q '^long:100003: the arbiter was wrong at step 100003$' err
 head -n 100002 long | awk '{ print; print "answer none" }' | cmp - out
 
-# DAWDLE. A call outlasts the time limit, but the replay is suspended for most of it, as by Ctrl-Z.
-# That time isn't the arbiter's.
-echo 'priority 126 11' > faulty
+# A call outlasts the time limit, but the replay is suspended for most of it, as by Ctrl-Z. That time
+# isn't the arbiter's.
+turn_on DAWDLE > faulty
 : > err
 tmp/main faulty < /dev/null > out 2> err &
 replay=$!
