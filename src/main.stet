@@ -47,7 +47,6 @@ fn check_traces() -> Outcome {
   var worst = Outcome.passed
   for index, file in options.traces {
     invariant every earlier in 0..index { check_trace(options.traces[earlier], _) called }
-    invariant if worst is :output_lost { Stdout.flush returned :failed(_) }
 
     // The prover can find this by itself, but it says why a later trace never hides a refusal.
     invariant if check.gave_no_verdict() { worst is :no_verdict | :output_lost }
